@@ -1,0 +1,20 @@
+# Notes
+
+## Open questions
+- **What is "the obvious method"?** The spec doesn't say. Here it's to use only + and −, in the
+  fewest presses that those allow, and "several presses" means three or more. If + and − can't reach
+  a target at all, no saving is claimed for it.
+- **Does = count as a press?** Here it does, and it's never broken.
+- **Do pocket calculators' shortcuts count,** such as `5 × =` for a square, or `= =` to repeat a
+  step? They differ from model to model, so here they're errors, and the worksheet says so.
+
+## Rules that must always hold
+1. Nobody can beat a printed par without leaving the display's range.
+2. Each solution reaches its target in exactly par presses.
+3. A solution uses only working keys.
+4. A solution never passes through a fraction, a negative number or a number too big to display.
+5. A target that can simply be typed is never set.
+6. Every target takes an idea: all of its shortest routes overshoot, or all divide, or they beat the
+   obvious method by several presses.
+7. The pages tell the truth: the picture shows which keys work, and the answer key shows the display
+   after every press.
