@@ -1,0 +1,16 @@
+import ./calculator { Button, Calculator, Number }
+import ./notation
+
+pub fn buttons(text: Str) -> List<Button> {
+  text.char_list().map(letter => notation.read_button(letter) else panic("not a key"))
+}
+
+pub fn with_keys(text: Str, largest: Number = 999) -> Calculator {
+  var made = Calculator { digits: [], operators: [], largest }
+  for button in buttons(text) {
+    if button is :digit(digit) { made.digits.push(digit) }
+    if button is :operator(operator) { made.operators.push(operator) }
+  }
+
+  made
+}
