@@ -1,0 +1,48 @@
+// The numbers that can be typed on the working digits, with no arithmetic.
+import ./calculator { Button, Calculator, Number, Operator }
+
+pub fn can_type(calculator: Calculator, number: Number) -> Bool {
+  claim result == is_typable(calculator, number)
+
+  number <= calculator.largest
+    and calculator.digits.has(number % 10)
+    and (number < 10 or can_type(calculator, number / 10))
+}
+
+pub spec fn is_typable(calculator: Calculator, number: Number) -> Bool {
+  number <= calculator.largest
+    and calculator.digits.has(number % 10)
+    and (number < 10 or is_typable(calculator, number / 10))
+}
+
+pub fn digit_count(number: Number) -> Size {
+  if number < 10 { 1 } else if number < 100 { 2 } else if number < 1000 { 3 } else { 4 }
+}
+
+pub fn typable_numbers(calculator: Calculator) -> List<Number> {
+  claim every number: Number { result.has(number) == is_typable(calculator, number) }
+
+  var numbers = List<Number>()
+  for next in 0..calculator.largest + 1 {
+    invariant every number: Number {
+      numbers.has(number) == (number < next and is_typable(calculator, number))
+    }
+
+    if can_type(calculator, next) { numbers.push(next) }
+  }
+
+  numbers
+}
+
+// Adds the presses that type `number`, on a calculator that's waiting for one.
+pub fn type_number(calculator: Calculator, edit presses: List<Button>, number: Number) {
+  proved require is_typable(calculator, number)
+  proved require calculator.state_after(presses) is :waiting(_, _)
+  claim presses.size == (old presses).size + digit_count(number)
+  claim if calculator.state_after(old presses) is :waiting(total, pending) {
+    calculator.state_after(presses) == :typing(total, pending, number)
+  }
+
+  if number >= 10 { type_number(calculator, edit presses, number / 10) }
+  presses.push(:digit(number % 10))
+}
