@@ -1,0 +1,118 @@
+// Decides which targets are worth setting, and why.
+import ./calculator { Button, Calculator, Number, Operator }
+import ./routes { Routes }
+import ./typing { is_typable }
+
+// Beating the obvious method by this many presses is enough to make a puzzle.
+const several_presses = 3
+
+pub type Trick =
+  | divide                          // No route without ÷ is as short.
+  | overshoot(peak: Number)         // No route that stays at or below the target is as short.
+  | shortcut(obvious_presses: Int)  // The fewest presses with only + and − are several more.
+
+// `tricks` begins with the one that makes the best hint.
+pub type Puzzle {
+  pub readonly calculator: Calculator,
+  pub readonly target: Number,
+  pub readonly solution: List<Button>,
+  pub readonly tricks: List<Trick>,
+}
+  claim @calculator.shows(@solution, @target)
+  claim every presses: List<Button> {
+    if @calculator.shows(presses, @target) { presses.size >= @solution.size }
+  }
+  claim not is_typable(@calculator, @target) and @target > 0
+  claim @tricks.size > 0
+
+pub fn Puzzle.par(self) -> Size {
+  claim result == @solution.size
+  claim every presses: List<Button> {
+    if presses.size < result { not @calculator.shows(presses, @target) }
+  }
+
+  @solution.size
+}
+
+// What the display shows after each press of the solution.
+pub fn Puzzle.displays(self) -> List<Number> {
+  @calculator.displays(@solution).map(shown => shown else panic("a solution has no errors"))
+}
+
+pub fn Puzzle.operators(self) -> List<Operator> {
+  @solution.filter_map(button => if button is :operator(operator) { operator } else { none })
+}
+
+// A pupil who follows the solution never meets a broken key or an error.
+pub proof fn solution_can_be_followed(puzzle: Puzzle) {
+  claim every button in puzzle.solution { puzzle.calculator.works(button) }
+  claim every count in 0..=puzzle.solution.size {
+    puzzle.calculator.state_after(puzzle.solution[..count]).display() is some(shown)
+      and 0 <= shown <= puzzle.calculator.largest
+  }
+
+  errors_last(puzzle.calculator, puzzle.solution)
+}
+
+proof fn errors_last(calculator: Calculator, presses: [Button]) {
+  require calculator.state_after(presses) is not :error
+  claim every button in presses { calculator.works(button) }
+  claim every count in 0..=presses.size {
+    calculator.state_after(presses[..count]).display() is some(shown)
+      and shown <= calculator.largest
+  }
+
+  if presses.size > 0 { errors_last(calculator, presses[..presses.size - 1]) }
+}
+
+pub proof fn target_cannot_be_typed(puzzle: Puzzle, presses: [Button]) {
+  require every button in presses { button is :digit(_) }
+  claim not puzzle.calculator.shows(presses, puzzle.target)
+
+  digits_only_type(puzzle.calculator, presses)
+}
+
+proof fn digits_only_type(calculator: Calculator, presses: [Button]) {
+  require every button in presses { button is :digit(_) }
+  claim match calculator.state_after(presses) {
+    :waiting(total, _) => total == 0
+    :typing(_, _, entry) => is_typable(calculator, entry)
+    :answered(_) => false
+    :error => true
+  }
+
+  if presses.size > 0 { digits_only_type(calculator, presses[..presses.size - 1]) }
+}
+
+fn explore_with_only(calculator: Calculator, allowed: [Operator]) -> Routes {
+  operators = calculator.operators.filter(operator => allowed.has(operator))
+  routes.explore(Calculator { ..calculator, operators })
+}
+
+// Returns every puzzle that this calculator has, in order of target.
+pub fn find_all(calculator: Calculator) -> List<Puzzle> {
+  claim every puzzle in result { puzzle.calculator == calculator }
+
+  shortest = routes.explore(calculator)
+  undivided = explore_with_only(calculator, [:add, :subtract, :multiply])
+  obvious = explore_with_only(calculator, [:add, :subtract])
+  var puzzles = List<Puzzle>()
+  for target in 1..=calculator.largest {
+    if typing.can_type(calculator, target) { continue }
+    route = shortest.solve(target) else continue
+    par = route.presses.size
+
+    var tricks = List<Trick>()
+    if undivided.solve(target)?.presses.size != par { tricks.push(:divide) }
+    if route.peak > target { tricks.push(:overshoot(route.peak)) }
+    if obvious.solve(target) is some(slow) and slow.presses.size >= par + several_presses {
+      tricks.push(:shortcut(slow.presses.size))
+    }
+
+    if tricks.size > 0 {
+      puzzles.push(Puzzle { calculator, target, solution: route.presses, tricks })
+    }
+  }
+
+  puzzles
+}

@@ -1,0 +1,56 @@
+import ./calculator { Digit }
+import ./helpers { with_keys }
+import ./model
+
+fn tricks_for(keys: Str, target: Int) -> List<Trick>? {
+  find_all(with_keys(keys)).first_where(puzzle => puzzle.target == target)?.tricks
+}
+
+test "each trick is recognized" {
+  expect tricks_for("7+/", 111) == [:divide, :overshoot(777)]
+  expect tricks_for("19+-", 98) == [:overshoot(99)]
+  expect tricks_for("7+x", 49) == [:shortcut(14)]
+}
+
+test "a target that can be typed, or just added up, isn't set" {
+  expect tricks_for("37+x/", each(0, 3, 73, 777, 10, 40)) is none
+}
+
+test "a saving of two presses isn't several" {
+  expect tricks_for("3+x", 9) is none  // 3 × 3 = against 3 + 3 + 3 =
+  expect tricks_for("35+x", 15) is none
+}
+
+test "a trick doesn't count if a plain route ties with it" {
+  expect tricks_for("13+-", 2) is none  // 3 − 1 or 1 + 1
+  expect tricks_for("28+/", 4) is none  // 8 ÷ 2 or 2 + 2
+}
+
+test "the targets and their tricks match the model's" (
+  digits: [Digit; 2],
+  operators: [Operator; 4],
+) {
+  keys = Calculator { digits, operators, largest: 99 }
+  reached = model.explore(keys)
+  undivided = model.explore(Calculator { ..keys, operators: operators.filter(op => op != :divide) })
+  obvious =
+    model.explore(Calculator { ..keys, operators: operators.filter(op => op is :add | :subtract) })
+
+  var expected = List<(Int, Int, List<Trick>)>()
+  for target in 1..=99 {
+    if "{target}".bytes.all(letter => digits.any(digit => digit == letter - '0')) { continue }
+    best = reached.get(target) else continue
+    var tricks = List<Trick>()
+    if (undivided.get(target)?.press_count else 1000) > best.press_count { tricks.push(:divide) }
+    if best.peak > target { tricks.push(:overshoot(best.peak)) }
+    if obvious.get(target) is some(slow) and slow.press_count - best.press_count > 2 {
+      tricks.push(:shortcut(slow.press_count))
+    }
+
+    if not tricks.is_empty() { expected.push((target, best.press_count, tricks)) }
+  }
+
+  found = find_all(keys)
+  expect found.map(puzzle => (Int(puzzle.target), Int(puzzle.par()), puzzle.tricks)) == expected
+  expect found.all(puzzle => puzzle.displays().last() == puzzle.target)
+}
