@@ -1,6 +1,9 @@
 // A calculator that works from left to right. This module defines what each press does, and every
 // claim about a par or a solution is stated in its terms.
 
+// Six keys and = are the most that can work while most of the fifteen are broken.
+pub const most_working_keys = 6
+
 pub type Digit = Int where 0 <= it <= 9
 
 // Anything that the widest display can show.

@@ -11,6 +11,14 @@ pub type Trick =
   | overshoot(peak: Number)         // No route that stays at or below the target is as short.
   | shortcut(obvious_presses: Int)  // The fewest presses with only + and − are several more.
 
+pub fn Trick.hint(self) -> Str {
+  match self {
+    :divide => "Division helps."
+    :overshoot(_) => "Go past it, then come back."
+    :shortcut(_) => "Multiplying saves presses."
+  }
+}
+
 // `tricks` begins with the one that makes the best hint.
 pub type Puzzle {
   pub readonly calculator: Calculator,

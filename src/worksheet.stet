@@ -1,0 +1,101 @@
+// Breaks a calculator, and chooses a varied set of its puzzles.
+import random
+import ./calculator { Calculator, Digit, Number, Operator }
+import ./puzzles { Puzzle }
+
+// How many calculators to break before deciding that a request asks too much.
+const attempts = 50
+
+// Each has + or − for the obvious method, and × or ÷ to beat it with.
+const operator_sets: List<List<Operator>> = [
+  [:add, :subtract, :multiply],
+  [:add, :subtract, :divide],
+  [:add, :multiply, :divide],
+  [:subtract, :multiply, :divide],
+  [:add, :subtract, :multiply, :divide],
+]
+
+pub data Request { seed: Int, count: Size, max_par: Size }
+
+pub data Worksheet { request: Request, calculator: Calculator, puzzles: List<Puzzle> }
+
+pub data TooFewPuzzles { found: Size }
+
+spec fn Worksheet.fits(self, request: Request) -> Bool {
+  @puzzles.size == request.count and every puzzle in @puzzles {
+    puzzle.calculator == @calculator and puzzle.solution.size <= request.max_par
+  }
+}
+
+pub fn for_calculator(calculator: Calculator, request: Request) -> Worksheet {
+  claim if succeeds { result.fits(request) and result.calculator == calculator }
+
+  var pool = puzzles.find_all(calculator).filter(puzzle => puzzle.par() <= request.max_par)
+  if pool.size < request.count { fail TooFewPuzzles { found: pool.size } }
+
+  // This has its own stream, so that naming the keys that a seed chose gives the same targets.
+  var rng = random.stream(request.seed, 1)
+  rng.shuffle(edit pool)
+  chosen = choose_varied(pool, request.count).sorted_by(puzzle => (puzzle.par(), puzzle.target))
+  Worksheet { request, calculator, puzzles: chosen }
+}
+
+pub fn for_random_calculator(largest: Number, request: Request) -> Worksheet {
+  claim if succeeds {
+    result.fits(request) and result.calculator.largest == largest
+  }
+
+  var rng = random.stream(request.seed, 0), most_found: Size = 0
+  for _ in 0..attempts {
+    return for_calculator(break_keys(edit rng, largest), request) catch e {
+      most_found = max(most_found, e.found)
+      continue
+    }
+  }
+
+  fail TooFewPuzzles { found: most_found }
+}
+
+fn break_keys(edit rng: random.Rng, largest: Number) -> Calculator {
+  operators = operator_sets[rng.below(operator_sets.size)]
+  all_digits: List<Digit> = [0, 1, 2, 3, 4, 5, 6, 7, 8, 9]
+  digits = rng.sample(all_digits, rng.between(2, calculator.most_working_keys - operators.size))
+  Calculator { digits: digits.sorted(), operators, largest }
+}
+
+// Repeatedly takes the puzzle that's least like those already taken.
+fn choose_varied(pool: [Puzzle], count: Size) -> List<Puzzle> {
+  require count <= pool.size
+  claim result.size == count and every puzzle in result { pool.has(puzzle) }
+
+  var chosen = List<Puzzle>()
+  var candidates = List.filled_by(pool.size, at => Candidate { at, penalty: dullness(pool[at]) })
+  for _ in 0..count {
+    best =
+      candidates.find_min_by(candidate => candidate.penalty) else panic("the pool is big enough")
+    puzzle = pool[candidates.remove(best).at]
+    for edit candidate in candidates { candidate.penalty += likeness(puzzle, pool[candidate.at]) }
+    chosen.push(puzzle)
+  }
+
+  chosen
+}
+
+data Candidate { at: Size, penalty: Int }
+
+// A long chain of operations is more work than insight, and a lone subtraction is neither.
+fn dullness(puzzle: Puzzle) -> Int {
+  operators = puzzle.operators()
+  if operators == [:subtract] { 6 } else { 3 * max(operators.size - 2, 0) }
+}
+
+// How much solving one of these would feel like solving the other again.
+fn likeness(a: Puzzle, b: Puzzle) -> Int {
+  var score = 0
+  if a.par() == b.par() { score += 3 }
+  if a.tricks[0].hint() == b.tricks[0].hint() { score += 2 }
+  if a.operators() == b.operators() { score += 5 }
+  if a.solution.first_items(4) == b.solution.first_items(4) { score += 5 }
+  if (a.target - b.target).abs() * 8 < max(a.target, b.target) { score += 3 }
+  score
+}

@@ -1,0 +1,31 @@
+import ./helpers { with_keys }
+
+fn usual(seed: Int) -> Request { Request { seed, count: 8, max_par: 10 } }
+
+test "any seed breaks most keys and sets eight different targets, easiest first" (seed: Int) {
+  sheet = for_random_calculator(99, usual(seed))
+  expect sheet.calculator.digits.size + sheet.calculator.operators.size <= 6
+  expect Set.of(sheet.puzzles.map(puzzle => puzzle.target)).size == 8
+  expect sheet.puzzles.map(puzzle => puzzle.par()).is_sorted()
+  expect for_calculator(sheet.calculator, usual(seed)) == sheet
+}
+
+test "a sheet mixes its tricks and its pars" {
+  sheet = for_calculator(with_keys("37+-x/"), usual(each(0..5)))
+  expect Set.of(sheet.puzzles.map(puzzle => "{puzzle.tricks[0].hint()}")).size == 3
+  expect Set.of(sheet.puzzles.map(puzzle => puzzle.par())).size >= 4
+}
+
+test "it sets every puzzle if asked, and refuses to set more" {
+  // With only ×, nothing overshoots or divides, and there's no obvious method to beat.
+  expect for_calculator(with_keys("9x"), usual(1)) fails TooFewPuzzles { found: 0 }
+
+  keys = with_keys("7/")
+  sheet = for_calculator(keys, Request { ..usual(1), count: 3 })
+  expect sheet.puzzles.map(puzzle => puzzle.target) == [1, 11, 111]
+  expect for_calculator(keys, Request { ..usual(1), count: 4 }) fails TooFewPuzzles { found: 3 }
+}
+
+test "it gives up when no calculator has enough" {
+  expect for_random_calculator(99, Request { ..usual(1), count: 100 }) fails TooFewPuzzles { .. }
+}
