@@ -1,1 +1,49 @@
-fn main() {}
+import cli
+import io
+import ./calculator { Number }
+import ./notation
+import ./wording
+import ./worksheet { Request, Worksheet }
+
+type DisplayWidth = Int where 2 <= it <= 4
+type Count = Int where it >= 1, "has to be at least 1"
+type Par = Int where it >= 4, "has to be at least 4, since even 1 + 1 = takes four presses"
+
+// Makes puzzles about reaching numbers on a calculator with only a few working keys.
+data Options {
+  keys: Text?,               // the keys that work, such as 37+x/ (default: chosen by the seed)
+  digits: DisplayWidth = 3,  // how many digits the display has
+  count: Count = 8,          // how many targets to set
+  max_par: Par = 10,         // the most presses that a target may need
+  seed: Int?,                // the same seed and options make the same sheet (default: a new one)
+}
+
+Options is cli.Cli {
+  keys as "-k --keys KEYS", count as "-n --count", seed as "-s --seed"
+}
+
+fn make_sheet(options: Options, seed: Int) -> Worksheet {
+  largest = Number(10.pow(options.digits) - 1)
+  request = Request { seed, count: options.count, max_par: options.max_par }
+  keys = options.keys else return worksheet.for_random_calculator(largest, request)
+  worksheet.for_calculator(notation.read_calculator(keys, largest), request)
+}
+
+fn main() -> u8 {
+  options = cli.read<Options>("broken-calculator") catch e { return cli.report(e) }
+  sheet = make_sheet(options, options.seed else Random.below(1_000_000)) catch e {
+    return match e {
+      notation.KeysProblem(problem) => cli.report(cli.invalid("broken-calculator", problem.message))
+      worksheet.TooFewPuzzles(few) => io.report(
+        1,
+        "broken-calculator: found only {few.found} of the {options.count} targets. Try other --keys, a lower --count or a higher --max-par",
+      )
+    }
+  }
+
+  io.with_stdout(print => print(wording.answer_key(sheet))) catch e {
+    return io.report(3, "broken-calculator: {e}")
+  }
+
+  0
+}

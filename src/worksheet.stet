@@ -15,7 +15,7 @@ const operator_sets: List<List<Operator>> = [
   [:add, :subtract, :multiply, :divide],
 ]
 
-pub data Request { seed: Int, count: Size, max_par: Size }
+pub data Request { seed: Int, count: Int, max_par: Int }
 
 pub data Worksheet { request: Request, calculator: Calculator, puzzles: List<Puzzle> }
 

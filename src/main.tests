@@ -1,0 +1,49 @@
+// These tests run the real main on a simulated machine.
+import server/scenarios { CommandResult, run_command }
+
+fn with_tool(scene: fn()) { scenarios.run(main, autostart: false, scene) }
+
+test "it prints each solution with the display after every press" with scenarios {
+  expected = """
+    The Broken Calculator
+    Working keys: 7 ÷ =
+    Display: 0 to 99
+
+    1. Make 1, par 4 (divides; overshoots to 7)
+       press     7   ÷   7   =
+       display   7   7   7   1
+
+    2. Make 11, par 5 (divides; overshoots to 77)
+       press     7   7   ÷   7   =
+       display   7  77  77   7  11
+
+    To make it again: --keys 7/ --digits 2 --count 2 --max-par 10 --seed 1
+
+    """
+  with_tool(() => {
+    expect run_command("--keys 7/ --digits 2 -n 2 --seed 1") == CommandResult { stdout: expected }
+  })
+}
+
+test "the last line's options make the same sheet again" with scenarios {
+  with_tool(() => {
+    first = run_command(each("", "--seed -5 --digits 2 -n 3 --max-par 7"))
+    (_, some(recipe)) = first.stdout.cut_text("To make it again: ") else panic("no recipe")
+    expect run_command(recipe.trim()) == first
+  })
+}
+
+test "a wrong option is refused" with scenarios {
+  with_tool(() => {
+    wrong = each("--keys 37", "--keys 3%", "--keys 123456+", "--digits 5", "-n 0", "--max-par 3")
+    expect run_command(wrong) is CommandResult { exit_code: 2, stdout: "", .. }
+  })
+}
+
+test "it says so if there are too few puzzles" with scenarios {
+  with_tool(() => {
+    outcome = run_command("--keys 7/")
+    expect outcome is CommandResult { exit_code: 1, stdout: "", .. }
+    expect outcome.stderr.contains("found only 3 of the 8 targets")
+  })
+}
