@@ -54,6 +54,14 @@ pub fn Calculator.works(self, button: Button) -> Bool {
   }
 }
 
+pub fn Calculator.working_keys(self) -> List<Button> {
+  claim every button: Button { result.has(button) == @works(button) }
+
+  @digits.map(digit => Button.digit(digit))
+    + @operators.map(operator => Button.operator(operator))
+    + [Button.equals]
+}
+
 // Arithmetic as a teacher would mark it, with no rounding.
 spec fn is_exact(left: Int, operator: Operator, right: Int, answer: Int) -> Bool {
   match operator {

@@ -2,6 +2,7 @@ import cli
 import io
 import ./calculator { Number }
 import ./notation
+import ./pages
 import ./wording
 import ./worksheet { Request, Worksheet }
 
@@ -11,15 +12,17 @@ type Par = Int where it >= 4, "has to be at least 4, since even 1 + 1 = takes fo
 
 // Makes puzzles about reaching numbers on a calculator with only a few working keys.
 data Options {
+  out: cli.File?,            // save worksheet.svg and key.svg in this folder
   keys: Text?,               // the keys that work, such as 37+x/ (default: chosen by the seed)
   digits: DisplayWidth = 3,  // how many digits the display has
   count: Count = 8,          // how many targets to set
   max_par: Par = 10,         // the most presses that a target may need
   seed: Int?,                // the same seed and options make the same sheet (default: a new one)
+  no_hints: Bool,            // leave the hints off the worksheet
 }
 
 Options is cli.Cli {
-  keys as "-k --keys KEYS", count as "-n --count", seed as "-s --seed"
+  out as "-o --out FOLDER", keys as "-k --keys KEYS", count as "-n --count", seed as "-s --seed"
 }
 
 fn make_sheet(options: Options, seed: Int) -> Worksheet {
@@ -27,6 +30,17 @@ fn make_sheet(options: Options, seed: Int) -> Worksheet {
   request = Request { seed, count: options.count, max_par: options.max_par }
   keys = options.keys else return worksheet.for_random_calculator(largest, request)
   worksheet.for_calculator(notation.read_calculator(keys, largest), request)
+}
+
+fn save_pages(folder: Path, sheet: Worksheet, has_hints: Bool) {
+  io.make_folders(folder)
+  io.save("{folder}/worksheet.svg", pages.worksheet_page(sheet, has_hints))
+  io.save("{folder}/key.svg", pages.key_page(sheet))
+}
+
+fn deliver(sheet: Worksheet, options: Options) {
+  if options.out is some(folder) { save_pages(folder.path(), sheet, not options.no_hints) }
+  io.with_stdout(print => print(wording.answer_key(sheet)))
 }
 
 fn main() -> u8 {
@@ -41,9 +55,7 @@ fn main() -> u8 {
     }
   }
 
-  io.with_stdout(print => print(wording.answer_key(sheet))) catch e {
-    return io.report(3, "broken-calculator: {e}")
-  }
+  deliver(sheet, options) catch e { return io.report(3, "broken-calculator: {e}") }
 
   0
 }

@@ -1,5 +1,5 @@
 // These tests run the real main on a simulated machine.
-import server/scenarios { CommandResult, run_command }
+import server/scenarios { CommandResult, read_file, run_command, write_file }
 
 fn with_tool(scene: fn()) { scenarios.run(main, autostart: false, scene) }
 
@@ -45,5 +45,23 @@ test "it says so if there are too few puzzles" with scenarios {
     outcome = run_command("--keys 7/")
     expect outcome is CommandResult { exit_code: 1, stdout: "", .. }
     expect outcome.stderr.contains("found only 3 of the 8 targets")
+  })
+}
+
+test "--out saves both pages, and still prints the answers" with scenarios {
+  with_tool(() => {
+    expect run_command("-s 1 --out week/one") == run_command("-s 1")
+    expect read_file("week/one/worksheet.svg") is some(page) and page.contains("Hint:")
+    expect read_file("week/one/key.svg") is some(key) and key.contains("Answer key")
+
+    expect run_command("-s 1 --out week/one --no-hints").exit_code == 0
+    expect read_file("week/one/worksheet.svg") is some(bare) and not bare.contains("Hint:")
+  })
+}
+
+test "it says so if the pages can't be saved" with scenarios {
+  with_tool(() => {
+    write_file("taken", "a file, not a folder")
+    expect run_command("-s 1 --out taken") is CommandResult { exit_code: 3, stdout: "", .. }
   })
 }

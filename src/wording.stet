@@ -23,10 +23,9 @@ fn describe(trick: Trick) -> Text {
 pub fn explanation(puzzle: Puzzle) -> Text { puzzle.tricks.map(describe).join("; ") }
 
 pub fn answer_key(sheet: Worksheet) -> Text {
-  digits = sheet.calculator.digits.map(digit => "{digit}").join(" ")
-  operators = sheet.calculator.operators.map(operator => operator.symbol).join(" ")
+  keys = sheet.calculator.working_keys().map(button => button.label()).join(" ")
   var text = "The Broken Calculator\n"
-  text += "Working keys: {digits} {operators} =\nDisplay: 0 to {sheet.calculator.largest}\n"
+  text += "Working keys: {keys}\nDisplay: 0 to {sheet.calculator.largest}\n"
 
   column = typing.digit_count(sheet.calculator.largest) + 2
   for at, puzzle in sheet.puzzles {
