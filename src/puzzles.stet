@@ -34,7 +34,10 @@ pub type Puzzle {
   claim @tricks.size > 0
 
 pub fn Puzzle.par(self) -> Size {
-  claim result == @solution.size
+  claim any presses: List<Button> {
+    presses.size == result and @calculator.shows(presses, @target)
+  }
+
   claim every presses: List<Button> {
     if presses.size < result { not @calculator.shows(presses, @target) }
   }
@@ -44,6 +47,9 @@ pub fn Puzzle.par(self) -> Size {
 
 // What the display shows after each press of the solution.
 pub fn Puzzle.displays(self) -> List<Number> {
+  claim result.size == @solution.size
+  claim every at, shown in result { @calculator.shows(@solution[..at + 1], shown) }
+
   @calculator.displays(@solution).map(shown => shown else panic("a solution has no errors"))
 }
 
