@@ -18,3 +18,16 @@
    obvious method by several presses.
 7. The pages tell the truth: the picture shows which keys work, and the answer key shows the display
    after every press.
+
+## Other rules
+- An operator shows the running total, just as = does.
+- After =, an operator carries on from the answer, and a digit starts a new sum.
+- An operator or = is an error as the first press, or straight after an operator.
+- 0 is never a target, since the display starts there.
+- A route overshoots if the display is ever above the target, even while a number is being typed.
+- Where shortest routes tie, the key shows one whose largest number is lowest.
+- A random calculator keeps two or three digits, and three or four operators. If it has too few
+  puzzles, another is tried, up to 50 in all. A sheet is never padded with plain targets.
+- A sheet prefers targets that differ in par, trick, opening and size, and lists them by rising par.
+- The two pages are saved one after the other, so a failed save can leave an older key beside a new
+  worksheet. Each has its seed at the foot, as its sheet number.
