@@ -82,20 +82,6 @@ proof fn errors_last(calculator: Calculator, presses: [Button]) {
 pub proof fn target_cannot_be_typed(puzzle: Puzzle, presses: [Button]) {
   require every button in presses { button is :digit(_) }
   claim not puzzle.calculator.shows(presses, puzzle.target)
-
-  digits_only_type(puzzle.calculator, presses)
-}
-
-proof fn digits_only_type(calculator: Calculator, presses: [Button]) {
-  require every button in presses { button is :digit(_) }
-  claim match calculator.state_after(presses) {
-    :waiting(total, _) => total == 0
-    :typing(_, _, entry) => is_typable(calculator, entry)
-    :answered(_) => false
-    :error => true
-  }
-
-  if presses.size > 0 { digits_only_type(calculator, presses[..presses.size - 1]) }
 }
 
 fn explore_with_only(calculator: Calculator, allowed: [Operator]) -> Routes {

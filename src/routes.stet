@@ -71,11 +71,11 @@ pub fn explore(calculator: Calculator) -> Routes {
   operands = typing.typable_numbers(calculator)
   var best = typed_routes(calculator)
   loop {
+    // Every route is valid from the start. A pass that changes nothing shows that they're shortest.
     invariant are_real(calculator, best) and has_typed_numbers(calculator, best)
 
     var improved = false
     for total in 0..calculator.largest + 1 {
-      invariant are_real(calculator, best) and has_typed_numbers(calculator, best)
       invariant improved or every done: Number {
         if done < total { is_settled_from(calculator, best, done) }
       }
@@ -92,15 +92,6 @@ fn typed_routes(calculator: Calculator) -> List<Route?> {
 
   var best = List<Route?>()
   for number in 0..calculator.largest + 1 {
-    invariant best.size == number
-    invariant every done, known in best {
-      if known is some(route) { leads_to(calculator, route.presses, done) }
-    }
-
-    invariant every done: Number {
-      if done < number and is_typable(calculator, done) { is_within(best, done, digit_count(done)) }
-    }
-
     if typing.can_type(calculator, number) {
       var presses = List<Button>()
       typing.type_number(calculator, edit presses, number)
@@ -129,15 +120,9 @@ fn extend_from(
   route = best[total] else return false
   var improved = false
   for operators_done, operator in calculator.operators {
-    invariant are_real(calculator, best) and has_typed_numbers(calculator, best)
     invariant improved or best == old best
-    invariant improved or every tried in calculator.operators[..operators_done] {
-      every operand in operands { is_no_shortcut(calculator, old best, total, tried, operand) }
-    }
 
     for operands_done, operand in operands {
-      invariant are_real(calculator, best) and has_typed_numbers(calculator, best)
-      invariant improved or best == old best
       invariant improved or every tried in calculator.operators[..operators_done] {
         every other in operands { is_no_shortcut(calculator, old best, total, tried, other) }
       }

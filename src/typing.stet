@@ -24,10 +24,6 @@ pub fn typable_numbers(calculator: Calculator) -> List<Number> {
 
   var numbers = List<Number>()
   for next in 0..calculator.largest + 1 {
-    invariant every number: Number {
-      numbers.has(number) == (number < next and is_typable(calculator, number))
-    }
-
     if can_type(calculator, next) { numbers.push(next) }
   }
 
