@@ -1,5 +1,6 @@
 import ./calculator { Button, Calculator, Number }
 import ./notation
+import ./puzzles { Puzzle }
 
 pub fn buttons(text: Str) -> List<Button> {
   text.char_list().map(letter => notation.read_button(letter) else panic("not a key"))
@@ -13,4 +14,8 @@ pub fn with_keys(text: Str, largest: Number = 999) -> Calculator {
   }
 
   made
+}
+
+pub fn puzzle_for(keys: Str, target: Int) -> Puzzle? {
+  puzzles.find_all(with_keys(keys)).first_where(puzzle => puzzle.target == target)
 }

@@ -1,10 +1,8 @@
 import ./calculator { Digit }
-import ./helpers { with_keys }
+import ./helpers { puzzle_for, with_keys }
 import ./model
 
-fn tricks_for(keys: Str, target: Int) -> List<Trick>? {
-  find_all(with_keys(keys)).first_where(puzzle => puzzle.target == target)?.tricks
-}
+fn tricks_for(keys: Str, target: Int) -> List<Trick>? { puzzle_for(keys, target)?.tricks }
 
 test "each trick is recognized" {
   expect tricks_for("7+/", 111) == [:divide, :overshoot(777)]
