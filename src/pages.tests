@@ -1,6 +1,6 @@
 import ./calculator { Calculator, Digit, Operator }
 import ./helpers { with_keys }
-import ./reader { Mark, marks_on, words_in }
+import ./reader { Mark, boxes_in, is_inside, marks_on, overlap, words_in }
 import ./worksheet { Request }
 
 fn sevens() -> Worksheet {
@@ -96,5 +96,87 @@ test "the picture and the rules both give the display's range" {
     ranges = marks.filter_map(mark => mark.words).filter(words => words.contains("0 to "))
     expect ranges
       == ["0 to {largest}", "•  It only shows whole numbers from 0 to {largest}, so every"]
+  }
+}
+
+// Between them, these have one target, every trick, and pars on both sides of 10, 20 and 30.
+fn varied_sheets() -> List<Worksheet> {
+  [("7/", 99, 1), ("37+-x/", 999, 12), ("9-", 999, 100)].map(((keys, largest, count)) => {
+    worksheet.for_calculator(with_keys(keys, largest), Request { seed: 1, count, max_par: 40 })
+  })
+}
+
+test "the sample sheets have solutions that just fill a line, and that just overflow it" {
+  pars = varied_sheets().flat_map(sheet => sheet.puzzles.map(puzzle => puzzle.par()))
+  expect pars.has(each(10, 11, 20, 21, 30, 31))
+}
+
+// Cuts a page into a strip for each target, from the top of its number to the top of the next one,
+// or of the footer. The strips leave out the side margins.
+fn strips(marks: [Mark]) -> List<Area> {
+  tops = marks
+    .filter(
+      mark => mark.words is some(words)
+        and (words.ends_with(". Make") or words.starts_with("Sheet "))
+    )
+    .map(mark => mark.area.y - 13)
+  List.filled_by(tops.size - 1, at => Area {
+    x: 50,
+    y: tops[at],
+    width: 740,
+    height: tops[at + 1] - tops[at],
+  })
+}
+
+// The boxes of a strip that come after the par's badge, in the order that a pupil would read them.
+fn cells_in(marks: [Mark], strip: Area) -> List<Area> {
+  boxes_in(marks, strip)[1..].sorted_by(box => (box.y, box.x))
+}
+
+test "each row of the worksheet has its own target, par, hint and empty boxes" {
+  for sheet in varied_sheets() {
+    marks = marks_on(worksheet_page(sheet, has_hints: true))
+    rows = strips(marks)
+    expect rows.size == sheet.puzzles.size
+    for at, puzzle in sheet.puzzles {
+      hint = "Hint: {puzzle.tricks[0].hint()}"
+      expect words_in(marks, rows[at])
+        == ["{at + 1}. Make", "{puzzle.target}", "par {puzzle.par()}", hint]
+      expect cells_in(marks, rows[at]).size == puzzle.par()
+    }
+  }
+}
+
+test "each row of the key reads in order, with the display under each press" {
+  for sheet in varied_sheets() {
+    marks = marks_on(key_page(sheet))
+    rows = strips(marks)
+    expect rows.size == sheet.puzzles.size
+    for at, puzzle in sheet.puzzles {
+      expect words_in(marks, rows[at])[..4]
+        == ["{at + 1}. Make", "{puzzle.target}", "par {puzzle.par()}", wording.explanation(puzzle)]
+
+      screens = cells_in(marks.filter(mark => mark.fill is svg.ink | svg.screen_green), rows[at])
+      expect screens.map(screen => words_in(marks, screen).join(" "))
+        == puzzle.displays().map(shown => "{shown}")
+      expect screens.map(
+        screen => words_in(marks, Area { ..screen, y: screen.y - 30, height: 30 }).join(" ")
+      ) == puzzle.solution.map(button => button.label())
+    }
+  }
+}
+
+test "no row runs into the calculator, the next row or the edge of the paper" {
+  for sheet in varied_sheets() {
+    marks = marks_on(each(worksheet_page(sheet, has_hints: true), key_page(sheet)))
+    paper = marks[0].area
+    expect marks.all(mark => is_inside(mark.area, paper))
+
+    rows = strips(marks)
+    for row in rows {
+      expect marks[1..].all(mark => is_inside(mark.area, row) or not overlap(mark.area, row))
+      boxes = boxes_in(marks, row)
+      for at, box in boxes { expect not boxes[..at].any(other => overlap(box, other)) }
+    }
   }
 }

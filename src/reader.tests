@@ -56,3 +56,11 @@ pub fn is_inside(inner: Area, outer: Area) -> Bool {
 pub fn words_in(marks: [Mark], area: Area) -> List<Text> {
   marks.filter_map(mark => if is_inside(mark.area, area) { mark.words } else { none })
 }
+
+pub fn boxes_in(marks: [Mark], area: Area) -> List<Area> {
+  marks.filter(mark => mark.words is none and is_inside(mark.area, area)).map(mark => mark.area)
+}
+
+pub fn overlap(a: Area, b: Area) -> Bool {
+  a.x < b.x + b.width and b.x < a.x + a.width and a.y < b.y + b.height and b.y < a.y + a.height
+}
