@@ -123,6 +123,14 @@ pub spec fn Calculator.shows(self, presses: [Button], number: Int) -> Bool {
   @state_after(presses).display() is some(shown) and shown == number
 }
 
+// The largest number that's displayed during these presses.
+pub spec fn Calculator.peak(self, presses: [Button]) -> Int {
+  claim result >= 0
+
+  if presses.size == 0 { return 0 }
+  max(@peak(presses[..presses.size - 1]), @state_after(presses).display() else 0)
+}
+
 // What the display shows after each press, which is none from the first error on.
 pub fn Calculator.displays(self, presses: [Button]) -> List<Number?> {
   claim result.size == presses.size

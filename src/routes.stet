@@ -20,21 +20,28 @@ spec fn leads_to(calculator: Calculator, presses: [Button], number: Int) -> Bool
 
 spec fn are_real(calculator: Calculator, best: [Route?]) -> Bool {
   best.size == calculator.largest + 1 and every number, known in best {
-    if known is some(route) { leads_to(calculator, route.presses, number) }
+    if known is some(route) {
+      leads_to(calculator, route.presses, number)
+        and route.peak == max(calculator.peak(route.presses), number)
+    }
   }
 }
 
-spec fn is_within(best: [Route?], number: Int, press_count: Int) -> Bool {
-  0 <= number < best.size and best[number] is some(route) and route.presses.size <= press_count
+// The known route to this number takes fewer presses, or takes as many and goes no higher.
+spec fn is_within(best: [Route?], number: Int, press_count: Int, peak: Int) -> Bool {
+  0 <= number < best.size
+    and best[number] is some(route)
+    and route.presses.size <= press_count
+    and (route.presses.size < press_count or route.peak <= peak)
 }
 
 spec fn has_typed_numbers(calculator: Calculator, best: [Route?]) -> Bool {
   every number: Number {
-    if is_typable(calculator, number) { is_within(best, number, digit_count(number)) }
+    if is_typable(calculator, number) { is_within(best, number, digit_count(number), number) }
   }
 }
 
-// This operation doesn't shorten the route to its answer.
+// This operation doesn't give a better route to its answer.
 spec fn is_no_shortcut(
   calculator: Calculator,
   best: [Route?],
@@ -45,7 +52,8 @@ spec fn is_no_shortcut(
   if total < best.size
       and best[total] is some(route)
       and calculator.work_out(total, operator, operand) is some(answer) {
-    is_within(best, answer, route.presses.size + 1 + digit_count(operand))
+    peak = max(route.peak, max(operand, answer))
+    is_within(best, answer, route.presses.size + 1 + digit_count(operand), peak)
   }
 }
 
@@ -158,6 +166,7 @@ fn with_operation(
   proved require calculator.operators.has(operator) and is_typable(calculator, operand)
   claim result.size == presses.size + 1 + digit_count(operand)
   claim calculator.state_after(result) == :typing(total, operator, operand)
+  claim calculator.peak(result) == max(calculator.peak(presses), max(total, operand))
 
   var longer = copy presses
   longer.push(:operator(operator))
@@ -166,18 +175,27 @@ fn with_operation(
 }
 
 // These presses could have left `total` and `pending` waiting for a number.
-spec fn can_wait(routes: Routes, total: Number, pending: Operator, press_count: Int) -> Bool {
+spec fn can_wait(
+  routes: Routes,
+  total: Number,
+  pending: Operator,
+  press_count: Int,
+  peak: Int,
+) -> Bool {
   (total == 0 and pending == :add and press_count >= 0)
-    or (routes.calculator.operators.has(pending) and is_within(routes.best, total, press_count - 1))
+    or (routes.calculator.operators.has(pending)
+      and is_within(routes.best, total, press_count - 1, peak))
 }
 
-// Whatever is pressed, the search has found a route to the running total that's no longer.
+// Whatever is pressed, the search has found a route to the running total that's as good.
 proof fn keeps_up(routes: Routes, presses: [Button]) {
+  spec peak = routes.calculator.peak(presses)
   claim match routes.calculator.state_after(presses) {
-    :waiting(total, pending) => can_wait(routes, total, pending, presses.size)
+    :waiting(total, pending) => can_wait(routes, total, pending, presses.size, peak)
     :typing(total, pending, entry) => is_typable(routes.calculator, entry)
-      and can_wait(routes, total, pending, presses.size - digit_count(entry))
-    :answered(total) => is_within(routes.best, total, presses.size - 1)
+      and entry <= peak
+      and can_wait(routes, total, pending, presses.size - digit_count(entry), peak)
+    :answered(total) => is_within(routes.best, total, presses.size - 1, peak)
     :error => true
   }
 
@@ -187,10 +205,15 @@ proof fn keeps_up(routes: Routes, presses: [Button]) {
 // Returns a shortest route to a target that takes arithmetic, complete with its final =.
 pub fn Routes.solve(self, target: Number) -> Route? {
   proved require 0 < target <= @calculator.largest and not is_typable(@calculator, target)
-  claim if result is some(route) { @calculator.shows(route.presses, target) }
+  claim if result is some(route) {
+    @calculator.shows(route.presses, target) and route.peak == @calculator.peak(route.presses)
+  }
+
   claim every presses: List<Button> {
     if @calculator.shows(presses, target) {
-      result is some(route) and route.presses.size <= presses.size
+      result is some(route)
+        and route.presses.size <= presses.size
+        and (route.presses.size < presses.size or route.peak <= @calculator.peak(presses))
     }
   } by {
     keeps_up(self, presses)

@@ -39,6 +39,8 @@ pub fn type_number(calculator: Calculator, edit presses: List<Button>, number: N
     calculator.state_after(presses) == :typing(total, pending, number)
   }
 
+  claim calculator.peak(presses) == max(calculator.peak(old presses), number)
+
   if number >= 10 { type_number(calculator, edit presses, number / 10) }
   presses.push(:digit(number % 10))
 }
