@@ -1,6 +1,8 @@
 // Decides which targets are worth setting, and why.
 import ./calculator { Button, Calculator, Number, Operator }
-import ./routes { Routes }
+import ./ideas { beats_obvious_method, must_divide, must_overshoot }
+import ./restricted
+import ./routes { Route }
 import ./typing { is_typable }
 
 // Beating the obvious method by this many presses is enough to make a puzzle.
@@ -19,6 +21,27 @@ pub fn Trick.hint(self) -> Str {
   }
 }
 
+// These presses show the target. No others do so sooner, or as soon and with a lower peak.
+spec fn is_best(calculator: Calculator, solution: [Button], target: Int) -> Bool {
+  calculator.shows(solution, target) and every presses: List<Button> {
+    if calculator.shows(presses, target) {
+      presses.size > solution.size
+        or (presses.size == solution.size and calculator.peak(presses) >= calculator.peak(solution))
+    }
+  }
+}
+
+// What the answer key says of this trick is so.
+spec fn Trick.is_true(self, calculator: Calculator, target: Int, solution: [Button]) -> Bool {
+  match self {
+    :divide => must_divide(calculator, target, solution.size)
+    :overshoot(peak) =>
+      must_overshoot(calculator, target, solution.size) and peak == calculator.peak(solution)
+    :shortcut(obvious_presses) => beats_obvious_method(calculator, target, solution.size)
+      and ideas.obvious_method_takes(calculator, target, obvious_presses)
+  }
+}
+
 // `tricks` begins with the one that makes the best hint.
 pub type Puzzle {
   pub readonly calculator: Calculator,
@@ -30,8 +53,11 @@ pub type Puzzle {
   claim every presses: List<Button> {
     if @calculator.shows(presses, @target) { presses.size >= @solution.size }
   }
+  claim is_best(@calculator, @solution, @target)
   claim not is_typable(@calculator, @target) and @target > 0
+  claim ideas.takes_an_idea(@calculator, @target, @solution.size)
   claim @tricks.size > 0
+  claim every trick in @tricks { trick.is_true(@calculator, @target, @solution) }
 
 pub fn Puzzle.par(self) -> Size {
   claim any presses: List<Button> {
@@ -84,9 +110,31 @@ pub proof fn target_cannot_be_typed(puzzle: Puzzle, presses: [Button]) {
   claim not puzzle.calculator.shows(presses, puzzle.target)
 }
 
-fn explore_with_only(calculator: Calculator, allowed: [Operator]) -> Routes {
-  operators = calculator.operators.filter(operator => allowed.has(operator))
-  routes.explore(Calculator { ..calculator, operators })
+fn find_tricks(
+  target: Number,
+  route: Route,
+  undivided: restricted.Search,
+  obvious: restricted.Search,
+) -> List<Trick> {
+  spec calculator = obvious.calculator
+  proved require undivided.calculator == calculator
+  proved require undivided.allowed == [:add, :subtract, :multiply]
+    and obvious.allowed == [:add, :subtract]
+  proved require 0 < target <= calculator.largest and not is_typable(calculator, target)
+  proved require is_best(calculator, route.presses, target)
+    and route.peak == calculator.peak(route.presses)
+  claim every trick in result { trick.is_true(calculator, target, route.presses) }
+  claim (result.size > 0) == ideas.takes_an_idea(calculator, target, route.presses.size)
+
+  par = route.presses.size
+  var tricks = List<Trick>()
+  if undivided.fewest_presses(target) != par { tricks.push(:divide) }
+  if route.peak > target { tricks.push(:overshoot(route.peak)) }
+  if obvious.fewest_presses(target) is some(slow) and slow >= par + several_presses {
+    tricks.push(:shortcut(slow))
+  }
+
+  tricks
 }
 
 // Returns every puzzle that this calculator has, in order of target.
@@ -94,21 +142,13 @@ pub fn find_all(calculator: Calculator) -> List<Puzzle> {
   claim every puzzle in result { puzzle.calculator == calculator }
 
   shortest = routes.explore(calculator)
-  undivided = explore_with_only(calculator, [:add, :subtract, :multiply])
-  obvious = explore_with_only(calculator, [:add, :subtract])
+  undivided = restricted.explore(calculator, [:add, :subtract, :multiply])
+  obvious = restricted.explore(calculator, [:add, :subtract])
   var puzzles = List<Puzzle>()
   for target in 1..=calculator.largest {
     if typing.can_type(calculator, target) { continue }
     route = shortest.solve(target) else continue
-    par = route.presses.size
-
-    var tricks = List<Trick>()
-    if undivided.solve(target)?.presses.size != par { tricks.push(:divide) }
-    if route.peak > target { tricks.push(:overshoot(route.peak)) }
-    if obvious.solve(target) is some(slow) and slow.presses.size >= par + several_presses {
-      tricks.push(:shortcut(slow.presses.size))
-    }
-
+    tricks = find_tricks(target, route, undivided, obvious)
     if tricks.size > 0 {
       puzzles.push(Puzzle { calculator, target, solution: route.presses, tricks })
     }
