@@ -58,6 +58,7 @@ pub type Puzzle {
   claim ideas.takes_an_idea(@calculator, @target, @solution.size)
   claim @tricks.size > 0
   claim every trick in @tricks { trick.is_true(@calculator, @target, @solution) }
+  claim if must_divide(@calculator, @target, @solution.size) { @tricks.first() == :divide }
 
 pub fn Puzzle.par(self) -> Size {
   claim any presses: List<Button> {
@@ -110,6 +111,20 @@ pub proof fn target_cannot_be_typed(puzzle: Puzzle, presses: [Button]) {
   claim not puzzle.calculator.shows(presses, puzzle.target)
 }
 
+// A pupil who takes the hint can meet par, so a hint never points to a broken key.
+pub proof fn hint_can_be_followed(puzzle: Puzzle) {
+  spec calculator = puzzle.calculator
+  claim any presses: List<Button> {
+    presses.size == puzzle.par()
+      and calculator.shows(presses, puzzle.target)
+      and match puzzle.tricks[0] {
+        :divide => presses.has(:operator(:divide))
+        :overshoot(_) => calculator.peak(presses) > puzzle.target
+        :shortcut(_) => presses.has(:operator(:multiply)) and not presses.has(:operator(:divide))
+      }
+  }
+}
+
 fn find_tricks(
   target: Number,
   route: Route,
@@ -124,6 +139,7 @@ fn find_tricks(
   proved require is_best(calculator, route.presses, target)
     and route.peak == calculator.peak(route.presses)
   claim every trick in result { trick.is_true(calculator, target, route.presses) }
+  claim if must_divide(calculator, target, route.presses.size) { result.first() == :divide }
   claim (result.size > 0) == ideas.takes_an_idea(calculator, target, route.presses.size)
 
   par = route.presses.size
