@@ -156,12 +156,15 @@ fn find_tricks(
 // Returns every puzzle that this calculator has, in order of target.
 pub fn find_all(calculator: Calculator) -> List<Puzzle> {
   claim every puzzle in result { puzzle.calculator == calculator }
+  claim result.all_distinct(puzzle => puzzle.target)
 
   shortest = routes.explore(calculator)
   undivided = restricted.explore(calculator, [:add, :subtract, :multiply])
   obvious = restricted.explore(calculator, [:add, :subtract])
   var puzzles = List<Puzzle>()
-  for target in 1..=calculator.largest {
+  for target in 1..calculator.largest + 1 {
+    invariant every puzzle in puzzles { puzzle.target < target }
+
     if typing.can_type(calculator, target) { continue }
     route = shortest.solve(target) else continue
     tricks = find_tricks(target, route, undivided, obvious)

@@ -17,18 +17,26 @@ const operator_sets: List<List<Operator>> = [
 
 pub data Request { seed: Int, count: Int, max_par: Int }
 
-pub data Worksheet { request: Request, calculator: Calculator, puzzles: List<Puzzle> }
+pub type Worksheet {
+  pub readonly request: Request,
+  pub readonly calculator: Calculator,
+  pub readonly puzzles: List<Puzzle>,
+}
+  claim @puzzles.size == @request.count
+  claim every puzzle in @puzzles {
+    puzzle.calculator == @calculator and puzzle.solution.size <= @request.max_par
+  }
+  claim @puzzles.all_distinct(puzzle => puzzle.target)
+  claim every at in 1..@puzzles.size {
+    @puzzles[at - 1].solution.size <= @puzzles[at].solution.size
+  }
 
 pub data TooFewPuzzles { found: Size }
 
-spec fn Worksheet.fits(self, request: Request) -> Bool {
-  @puzzles.size == request.count and every puzzle in @puzzles {
-    puzzle.calculator == @calculator and puzzle.solution.size <= request.max_par
-  }
-}
-
 pub fn for_calculator(calculator: Calculator, request: Request) -> Worksheet {
-  claim if succeeds { result.fits(request) and result.calculator == calculator }
+  claim if succeeds {
+    result.request == request and result.calculator == calculator
+  }
 
   var pool = puzzles.find_all(calculator).filter(puzzle => puzzle.par() <= request.max_par)
   if pool.size < request.count { fail TooFewPuzzles { found: pool.size } }
@@ -42,7 +50,7 @@ pub fn for_calculator(calculator: Calculator, request: Request) -> Worksheet {
 
 pub fn for_random_calculator(largest: Number, request: Request) -> Worksheet {
   claim if succeeds {
-    result.fits(request) and result.calculator.largest == largest
+    result.request == request and result.calculator.largest == largest
   }
 
   var rng = random.stream(request.seed, 0), most_found: Size = 0
@@ -66,11 +74,19 @@ fn break_keys(edit rng: random.Rng, largest: Number) -> Calculator {
 // Repeatedly takes the puzzle that's least like those already taken.
 fn choose_varied(pool: [Puzzle], count: Size) -> List<Puzzle> {
   require count <= pool.size
+  proved require pool.all_distinct(puzzle => puzzle.target)
   claim result.size == count and every puzzle in result { pool.has(puzzle) }
+  claim result.all_distinct(puzzle => puzzle.target)
 
   var chosen = List<Puzzle>()
   var candidates = List.filled_by(pool.size, at => Candidate { at, penalty: dullness(pool[at]) })
   for _ in 0..count {
+    invariant candidates.all_distinct(candidate => candidate.at)
+    invariant every candidate in candidates {
+      candidate.at < pool.size
+        and every puzzle in chosen { puzzle.target != pool[candidate.at].target }
+    }
+
     best =
       candidates.find_min_by(candidate => candidate.penalty) else panic("the pool is big enough")
     puzzle = pool[candidates.remove(best).at]
