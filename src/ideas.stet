@@ -51,3 +51,32 @@ pub spec fn takes_an_idea(calculator: Calculator, target: Int, par: Int) -> Bool
     or must_divide(calculator, target, par)
     or beats_obvious_method(calculator, target, par)
 }
+
+pub spec fn can_be_typed(calculator: Calculator, target: Int) -> Bool {
+  any presses: List<Button> {
+    uses_only_digits(presses) and calculator.shows(presses, target)
+  }
+}
+
+pub spec fn uses_only_digits(presses: [Button]) -> Bool {
+  every button in presses { button is :digit(_) }
+}
+
+pub spec fn is_par(calculator: Calculator, target: Int, par: Int) -> Bool {
+  (any presses: List<Button> { presses.size == par and calculator.shows(presses, target) })
+    and every presses: List<Button> {
+      if calculator.shows(presses, target) { presses.size >= par }
+    }
+}
+
+// This target could go on a sheet whose pars go up to `max_par`.
+pub spec fn is_puzzle(calculator: Calculator, target: Int, max_par: Int) -> Bool {
+  not can_be_typed(calculator, target) and any par: Size {
+    par <= max_par and is_par(calculator, target, par) and takes_an_idea(calculator, target, par)
+  }
+}
+
+// 0 is left out, since it's on the display before any press.
+pub spec fn puzzle_count(calculator: Calculator, max_par: Int) -> Int {
+  range_list(1, calculator.largest + 1).count(target => is_puzzle(calculator, target, max_par))
+}

@@ -2,7 +2,7 @@
 import ./calculator { Button, Calculator, Number, Operator }
 import ./ideas { beats_obvious_method, must_divide, must_overshoot }
 import ./restricted
-import ./routes { Route }
+import ./routes { Route, Routes }
 import ./typing { is_typable }
 
 // Beating the obvious method by this many presses is enough to make a puzzle.
@@ -125,52 +125,78 @@ pub proof fn hint_can_be_followed(puzzle: Puzzle) {
   }
 }
 
-fn find_tricks(
-  target: Number,
-  route: Route,
+// One calculator's shortest routes: with all of its keys, without ÷, and with only + and −.
+type Searches {
+  calculator: Calculator,
+  shortest: Routes,
   undivided: restricted.Search,
   obvious: restricted.Search,
-) -> List<Trick> {
-  spec calculator = obvious.calculator
-  proved require undivided.calculator == calculator
-  proved require undivided.allowed == [:add, :subtract, :multiply]
-    and obvious.allowed == [:add, :subtract]
-  proved require 0 < target <= calculator.largest and not is_typable(calculator, target)
-  proved require is_best(calculator, route.presses, target)
-    and route.peak == calculator.peak(route.presses)
-  claim every trick in result { trick.is_true(calculator, target, route.presses) }
-  claim if must_divide(calculator, target, route.presses.size) { result.first() == :divide }
-  claim (result.size > 0) == ideas.takes_an_idea(calculator, target, route.presses.size)
+}
+  claim @shortest.calculator == @calculator
+  claim @undivided.calculator == @calculator and @undivided.allowed == [:add, :subtract, :multiply]
+  claim @obvious.calculator == @calculator and @obvious.allowed == [:add, :subtract]
+
+fn Searches.tricks(self, target: Number, route: Route) -> List<Trick> {
+  proved require 0 < target <= @calculator.largest and not is_typable(@calculator, target)
+  proved require is_best(@calculator, route.presses, target)
+  proved require route.peak == @calculator.peak(route.presses)
+  claim every trick in result { trick.is_true(@calculator, target, route.presses) }
+  claim if must_divide(@calculator, target, route.presses.size) { result.first() == :divide }
+  claim (result.size > 0) == ideas.takes_an_idea(@calculator, target, route.presses.size)
 
   par = route.presses.size
   var tricks = List<Trick>()
-  if undivided.fewest_presses(target) != par { tricks.push(:divide) }
+  if @undivided.fewest_presses(target) != par { tricks.push(:divide) }
   if route.peak > target { tricks.push(:overshoot(route.peak)) }
-  if obvious.fewest_presses(target) is some(slow) and slow >= par + several_presses {
+  if @obvious.fewest_presses(target) is some(slow) and slow >= par + several_presses {
     tricks.push(:shortcut(slow))
   }
 
   tricks
 }
 
+// Returns none if this target isn't a puzzle.
+fn Searches.puzzle(self, target: Number) -> Puzzle? {
+  proved require 0 < target <= @calculator.largest
+  claim if result is some(puzzle) { puzzle.calculator == @calculator and puzzle.target == target }
+  claim every max_par: Int {
+    ideas.is_puzzle(@calculator, target, max_par)
+      == (result is some(puzzle) and puzzle.solution.size <= max_par)
+  }
+
+  proof typing.typable_means_typed(@calculator, target)
+  if typing.can_type(@calculator, target) { return none }
+  route = try @shortest.solve(target)
+  tricks = @tricks(target, route)
+  if tricks.is_empty() { return none }
+  Puzzle { calculator: @calculator, target, solution: route.presses, tricks }
+}
+
 // Returns every puzzle that this calculator has, in order of target.
 pub fn find_all(calculator: Calculator) -> List<Puzzle> {
   claim every puzzle in result { puzzle.calculator == calculator }
   claim result.all_distinct(puzzle => puzzle.target)
+  claim every max_par: Int {
+    result.count(puzzle => puzzle.solution.size <= max_par)
+      == ideas.puzzle_count(calculator, max_par)
+  }
 
-  shortest = routes.explore(calculator)
-  undivided = restricted.explore(calculator, [:add, :subtract, :multiply])
-  obvious = restricted.explore(calculator, [:add, :subtract])
+  searches = Searches {
+    calculator,
+    shortest: routes.explore(calculator),
+    undivided: restricted.explore(calculator, [:add, :subtract, :multiply]),
+    obvious: restricted.explore(calculator, [:add, :subtract]),
+  }
+
   var puzzles = List<Puzzle>()
   for target in 1..calculator.largest + 1 {
     invariant every puzzle in puzzles { puzzle.target < target }
-
-    if typing.can_type(calculator, target) { continue }
-    route = shortest.solve(target) else continue
-    tricks = find_tricks(target, route, undivided, obvious)
-    if tricks.size > 0 {
-      puzzles.push(Puzzle { calculator, target, solution: route.presses, tricks })
+    invariant every max_par: Int {
+      puzzles.count(puzzle => puzzle.solution.size <= max_par)
+        == range_list(1, target).count(done => ideas.is_puzzle(calculator, done, max_par))
     }
+
+    if searches.puzzle(target) is some(puzzle) { puzzles.push(puzzle) }
   }
 
   puzzles

@@ -1,5 +1,6 @@
 // The numbers that can be typed on the working digits, with no arithmetic.
 import ./calculator { Button, Calculator, Number, Operator }
+import ./ideas
 
 pub fn can_type(calculator: Calculator, number: Number) -> Bool {
   claim result == is_typable(calculator, number)
@@ -43,4 +44,45 @@ pub fn type_number(calculator: Calculator, edit presses: List<Button>, number: N
 
   if number >= 10 { type_number(calculator, edit presses, number / 10) }
   presses.push(:digit(number % 10))
+}
+
+// The presses that type a number.
+spec fn keystrokes(number: Number) -> [Button] {
+  claim result.size == digit_count(number) and ideas.uses_only_digits(result)
+
+  (if number < 10 { [] } else { keystrokes(number / 10) }) + [Button.digit(number % 10)]
+}
+
+proof fn keystrokes_type(calculator: Calculator, number: Number) {
+  require is_typable(calculator, number)
+  claim calculator.state_after(keystrokes(number)) == :typing(0, :add, number)
+
+  if number >= 10 { keystrokes_type(calculator, number / 10) }
+}
+
+proof fn digits_type(calculator: Calculator, presses: [Button]) {
+  require ideas.uses_only_digits(presses)
+  claim match calculator.state_after(presses) {
+    :waiting(total, _) => total == 0
+    :typing(_, _, entry) => is_typable(calculator, entry)
+    :answered(_) => false
+    :error => true
+  }
+
+  if presses.size > 0 { digits_type(calculator, presses[..presses.size - 1]) }
+}
+
+// `is_typable` looks at a number's digits, and agrees with trying every way to press them.
+pub proof fn typable_means_typed(calculator: Calculator, number: Number) {
+  require number > 0
+  claim is_typable(calculator, number) == ideas.can_be_typed(calculator, number)
+
+  if is_typable(calculator, number) { keystrokes_type(calculator, number) }
+  prove every presses: List<Button> {
+    if ideas.uses_only_digits(presses) and calculator.shows(presses, number) {
+      is_typable(calculator, number)
+    }
+  } by {
+    digits_type(calculator, presses)
+  }
 }

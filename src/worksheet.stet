@@ -1,6 +1,7 @@
 // Breaks a calculator, and chooses a varied set of its puzzles.
 import random
 import ./calculator { Calculator, Digit, Number, Operator }
+import ./ideas { puzzle_count }
 import ./puzzles { Puzzle }
 
 // How many calculators to break before deciding that a request asks too much.
@@ -38,7 +39,13 @@ pub fn for_calculator(calculator: Calculator, request: Request) -> Worksheet {
     result.request == request and result.calculator == calculator
   }
 
-  var pool = puzzles.find_all(calculator).filter(puzzle => puzzle.par() <= request.max_par)
+  claim fails == (puzzle_count(calculator, request.max_par) < request.count)
+  claim if fails TooFewPuzzles(few) { few.found == puzzle_count(calculator, request.max_par) }
+
+  found = puzzles.find_all(calculator)
+  var pool = found.filter(puzzle => puzzle.par() <= request.max_par)
+  prove pool.size == found.count(puzzle => puzzle.solution.size <= request.max_par)
+  prove pool.size == puzzle_count(calculator, request.max_par)
   if pool.size < request.count { fail TooFewPuzzles { found: pool.size } }
 
   // This has its own stream, so that naming the keys that a seed chose gives the same targets.
