@@ -54,6 +54,11 @@ pub fn Calculator.works(self, button: Button) -> Bool {
   }
 }
 
+// Fewer than half of the fifteen keys work, counting =.
+pub spec fn Calculator.is_mostly_broken(self) -> Bool {
+  2 * (@digits.size + @operators.size + 1) < 15
+}
+
 pub fn Calculator.working_keys(self) -> List<Button> {
   claim every button: Button { result.has(button) == @works(button) }
 

@@ -20,6 +20,8 @@ pub fn read_button(letter: Char) -> Button? {
 
 // The order of the keys doesn't matter, and nor do repeats or spaces.
 pub fn read_calculator(keys: Str, largest: Number) -> Calculator {
+  claim if succeeds { result.largest == largest and result.is_mostly_broken() }
+
   var buttons = List<Button>()
   for letter in keys.chars {
     if not letter.is_space() {

@@ -56,19 +56,41 @@ pub fn for_calculator(calculator: Calculator, request: Request) -> Worksheet {
 }
 
 pub fn for_random_calculator(largest: Number, request: Request) -> Worksheet {
+  spec tried = random_calculators(largest, request.seed)
   claim if succeeds {
-    result.request == request and result.calculator.largest == largest
+    result.request == request
+      and result.calculator.largest == largest
+      and result.calculator.is_mostly_broken()
   }
 
-  var rng = random.stream(request.seed, 0), most_found: Size = 0
-  for _ in 0..attempts {
-    return for_calculator(break_keys(edit rng, largest), request) catch e {
+  claim fails
+    == every calculator in tried { puzzle_count(calculator, request.max_par) < request.count }
+
+  claim if fails TooFewPuzzles(few) {
+    (any calculator in tried { puzzle_count(calculator, request.max_par) == few.found })
+      and every calculator in tried { puzzle_count(calculator, request.max_par) <= few.found }
+  }
+
+  var most_found: Size = 0
+  for calculator in random_calculators(largest, request.seed) {
+    return for_calculator(calculator, request) catch e {
       most_found = max(most_found, e.found)
       continue
     }
   }
 
   fail TooFewPuzzles { found: most_found }
+}
+
+fn random_calculators(largest: Number, seed: Int) -> List<Calculator> {
+  claim result.size == attempts
+  claim every calculator in result {
+    calculator.largest == largest and calculator.is_mostly_broken()
+  }
+
+  var rng = random.stream(seed, 0), calculators = List<Calculator>()
+  for _ in 0..attempts { calculators.push(break_keys(edit rng, largest)) }
+  calculators
 }
 
 fn break_keys(edit rng: random.Rng, largest: Number) -> Calculator {

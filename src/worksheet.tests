@@ -29,3 +29,12 @@ test "it sets every puzzle if asked, and refuses to set more" {
 test "it gives up when no calculator has enough" {
   expect for_random_calculator(99, Request { ..usual(1), count: 100 }) fails TooFewPuzzles { .. }
 }
+
+test "a seed tries 50 calculators, with two or three digits and three or four operators" (
+  seed: Int,
+) {
+  calculators = random_calculators(99, seed)
+  expect calculators.size == 50 and Set.of(calculators).size > 25
+  expect calculators.all(keys => Set.of(keys.digits).size == keys.digits.size)
+  expect calculators.all(keys => keys.digits.size is 2 | 3 and Set.of(keys.operators).size is 3 | 4)
+}
