@@ -26,6 +26,8 @@ Options is cli.Cli {
 }
 
 fn make_sheet(options: Options, seed: Int) -> Worksheet {
+  claim terminates
+
   largest = Number(10.pow(options.digits) - 1)
   request = Request { seed, count: options.count, max_par: options.max_par }
   keys = options.keys else return worksheet.for_random_calculator(largest, request)

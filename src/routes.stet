@@ -72,18 +72,34 @@ spec fn is_settled(calculator: Calculator, best: [Route?]) -> Bool {
     and every total: Number { is_settled_from(calculator, best, total) }
 }
 
+// Falls whenever a route is found, is shortened or gets a lower peak, which is why the search ends.
+spec fn room_to_improve(best: [Route?]) -> Int {
+  claim result >= 0
+
+  best.sum(known => badness(known))
+}
+
+// A press outweighs any peak, and having no route outweighs the longest list of presses.
+spec fn badness(known: Route?) -> Int {
+  if known is some(route) { route.presses.size * 10_000 + route.peak } else { (1 << 57) * 10_000 }
+}
+
 // This is the Bellman-Ford search: it tries every operation on every total until none helps.
 pub fn explore(calculator: Calculator) -> Routes {
   claim result.calculator == calculator
+  claim terminates
 
   operands = typing.typable_numbers(calculator)
   var best = typed_routes(calculator)
   loop {
     // Every route is valid from the start. A pass that changes nothing shows that they're shortest.
     invariant are_real(calculator, best) and has_typed_numbers(calculator, best)
+    decreases room_to_improve(best)
 
+    spec room_before = room_to_improve(best)
     var improved = false
     for total in 0..calculator.largest + 1 {
+      invariant room_to_improve(best) <= room_before - if improved { 1 } else { 0 }
       invariant improved or every done: Number {
         if done < total { is_settled_from(calculator, best, done) }
       }
@@ -124,13 +140,16 @@ fn extend_from(
   proved require total < best.size
   claim are_real(calculator, best) and has_typed_numbers(calculator, best)
   claim result or (best == old best and is_settled_from(calculator, best, total))
+  claim if result { room_to_improve(best) < room_to_improve(old best) }
 
   route = best[total] else return false
   var improved = false
   for operators_done, operator in calculator.operators {
     invariant improved or best == old best
+    invariant room_to_improve(best) <= room_to_improve(old best) - if improved { 1 } else { 0 }
 
     for operands_done, operand in operands {
+      invariant room_to_improve(best) <= room_to_improve(old best) - if improved { 1 } else { 0 }
       invariant improved or every tried in calculator.operators[..operators_done] {
         every other in operands { is_no_shortcut(calculator, old best, total, tried, other) }
       }
