@@ -27,6 +27,11 @@ Options is cli.Cli {
 
 fn make_sheet(options: Options, seed: Int) -> Worksheet {
   claim terminates
+  claim if succeeds {
+    result.request == Request { seed, count: options.count, max_par: options.max_par }
+      and result.calculator.largest + 1 == 10.power(options.digits)
+      and result.calculator.is_mostly_broken()
+  }
 
   largest = Number(10.pow(options.digits) - 1)
   request = Request { seed, count: options.count, max_par: options.max_par }

@@ -33,6 +33,22 @@ test "the last line's options make the same sheet again" with scenarios {
   })
 }
 
+test "each option reaches the sheet, and the defaults are the README's" with scenarios {
+  (options, display, recipe) = each(
+    ("-k 73x+ -s 5", 999, "--keys 37+x --digits 3 --count 8 --max-par 10 --seed 5"),
+    (
+      "-k 7/-x --digits 4 -n 3 --max-par 7 -s 2",
+      9999,
+      "--keys 7-x/ --digits 4 --count 3 --max-par 7 --seed 2",
+    ),
+  )
+  with_tool(() => {
+    printed = run_command(options).stdout
+    expect printed.contains("\nDisplay: 0 to {display}\n")
+    expect printed.ends_with("\nTo make it again: {recipe}\n")
+  })
+}
+
 test "a wrong option is refused" with scenarios {
   with_tool(() => {
     wrong = each("--keys 37", "--keys 3%", "--keys 123456+", "--digits 5", "-n 0", "--max-par 3")

@@ -50,6 +50,8 @@ pub fn write_keys(calculator: Calculator) -> Text {
 }
 
 expect write_keys(read_calculator("÷ 7 * 3 − + 3 =", 999)) == "37+-x/"
+expect write_keys(read_calculator("90X", 999)) == "09x"
+expect write_keys(read_calculator("5×", 999)) == "5x"
 expect read_calculator("37%", 999) fails :unknown_key
 expect read_calculator("37=", 999) fails :too_few
 expect read_calculator("+x", 999) fails :too_few
