@@ -24,22 +24,24 @@ test "a trick doesn't count if a plain route ties with it" {
   expect tricks_for("28+/", 4) is none  // 8 ÷ 2 or 2 + 2
 }
 
-test "the targets and their tricks match the model's" (
-  digits: [Digit; 2],
-  operators: [Operator; 4],
-) {
-  keys = Calculator { digits, operators, largest: 99 }
+fn expect_same_as_model(keys: Calculator) {
   reached = model.explore(keys)
-  undivided = model.explore(Calculator { ..keys, operators: operators.filter(op => op != :divide) })
-  obvious =
-    model.explore(Calculator { ..keys, operators: operators.filter(op => op is :add | :subtract) })
+  undivided =
+    model.explore(Calculator { ..keys, operators: keys.operators.filter(op => op != :divide) })
+  obvious = model.explore(Calculator {
+    ..keys,
+    operators: keys.operators.filter(op => op is :add | :subtract),
+  })
 
   var expected = List<(Int, Int, List<Trick>)>()
-  for target in 1..=99 {
-    if "{target}".bytes.all(letter => digits.any(digit => digit == letter - '0')) { continue }
+  for target in 1..=keys.largest {
+    if "{target}".bytes.all(letter => keys.digits.any(digit => digit == letter - '0')) { continue }
     best = reached.get(target) else continue
     var tricks = List<Trick>()
-    if (undivided.get(target)?.press_count else 1000) > best.press_count { tricks.push(:divide) }
+    if (undivided.get(target)?.press_count else Int.max_value()) > best.press_count {
+      tricks.push(:divide)
+    }
+
     if best.peak > target { tricks.push(:overshoot(best.peak)) }
     if obvious.get(target) is some(slow) and slow.press_count - best.press_count > 2 {
       tricks.push(:shortcut(slow.press_count))
@@ -51,4 +53,30 @@ test "the targets and their tricks match the model's" (
   found = find_all(keys)
   expect found.map(puzzle => (Int(puzzle.target), Int(puzzle.par()), puzzle.tricks)) == expected
   expect found.all(puzzle => puzzle.displays().last() == puzzle.target)
+}
+
+test "the targets and their tricks match the model's" (
+  digits: [Digit; 2],
+  operators: [Operator; 4],
+) {
+  expect_same_as_model(Calculator { digits, operators, largest: 99 })
+}
+
+type SomeDigits = List<Digit> where 1 <= it.size <= 5
+
+test "they match with up to five digit keys" (digits: SomeDigits, operators: [Operator; 3]) {
+  expect_same_as_model(Calculator { digits, operators, largest: 99 })
+}
+
+test "they match on wider displays" {
+  set_time_limit(120s)
+  (keys, largest) = each(
+    ("37+-x/", 999),
+    ("105+x/", 999),
+    ("2468-/", 999),
+    ("56789-", 999),
+    ("7+-x/", 9999),
+    ("09-x/", 9999),
+  )
+  expect_same_as_model(with_keys(keys, largest))
 }
