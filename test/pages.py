@@ -1,5 +1,7 @@
 #!/usr/bin/env python3
-"""Runs the built program, and marks the pages that it saves using only what's printed on them."""
+"""Runs the built program, and marks what it prints and saves using only what's written there."""
+import functools
+import heapq
 import operator
 import os
 import re
@@ -32,20 +34,68 @@ def displays(presses):
             yield total
 
 
+@functools.cache
+def obvious_presses(keys, largest):
+    """The fewest presses that reach each number with only + and −, counting the last =."""
+    typable = [(len(str(n)) + 1, n) for n in range(largest + 1) if set(str(n)) <= keys]
+    fewest, queue = {}, sorted(typable)
+    while queue:
+        presses, total = heapq.heappop(queue)
+        if total in fewest:
+            continue
+        fewest[total] = presses
+        for symbol in keys & {"+", "−"}:
+            for more, operand in typable:
+                answer = OPERATORS[symbol](total, operand)
+                if 0 <= answer <= largest and answer not in fewest:
+                    heapq.heappush(queue, (presses + more, answer))
+    return fewest
+
+
+def hint_for(remark, target, presses, shown, keys, largest):
+    """Checks one of the key's remarks on a solution, and returns the hint that goes with it."""
+    if remark == "divides":
+        assert "÷" in presses, (target, remark)
+        return "Division helps."
+    if remark.startswith("overshoots"):
+        assert remark == f"overshoots to {max(shown)}" and max(shown) > target, (target, remark)
+        return "Go past it, then come back."
+    slow = obvious_presses(frozenset(keys), largest)[target]
+    assert remark == f"would take {slow} presses without × or ÷", (target, remark)
+    assert slow >= len(presses) + 3, (target, remark)
+    return "Multiplying saves presses."
+
+
+def check_printed(printed, keys, largest, answers):
+    """The terminal has to give the same calculator and answers as the saved key."""
+    header, *blocks, _ = [block.splitlines() for block in printed.split("\n\n")]
+    assert sorted(header[1].removeprefix("Working keys: ").split()) == sorted(keys), header
+    assert header[2] == f"Display: 0 to {largest}" and len(blocks) == len(answers), header
+    for at, (target, par, explanation, *cells) in enumerate(answers):
+        title, presses, shown = blocks[at]
+        assert title == f"{at + 1}. Make {target}, {par} ({explanation})", title
+        assert presses.split() == ["press", *cells[::2]], title
+        assert shown.split() == ["display", *cells[1::2]], title
+
+
 def check(options, count):
     command = [os.environ["PROGRAM"], "--out", "pages", "--count", str(count), *options.split()]
-    subprocess.run(command, check=True, stdout=subprocess.DEVNULL)
+    printed = subprocess.check_output(command, encoding="utf-8")
     keys, largest, questions = read_page("pages/worksheet.svg")
     *calculator, answers = read_page("pages/key.svg")
     assert calculator == [keys, largest] and len(keys) <= 7, options
     assert len(questions) == len(answers) == len({row[0] for row in questions}) == count, options
-    for question, (target, par, _, *cells) in zip(questions, answers):
+    check_printed(printed, keys, largest, answers)
+    for question, (target, par, explanation, *cells) in zip(questions, answers):
         where = f"{options}: target {target}"
         presses, shown = cells[::2], [int(number) for number in cells[1::2]]
         assert question[:2] == [target, par] and par == f"par {len(presses)}", where
         assert set(presses) <= keys and not set(target) <= keys, where
         assert shown == list(displays(presses)) and shown[-1] == int(target), where
         assert all(0 <= number <= largest for number in shown), where
+        remarks = explanation.split("; ")
+        hints = [hint_for(remark, int(target), presses, shown, keys, largest) for remark in remarks]
+        assert question[2:] == [f"Hint: {hints[0]}"], where
 
 
 for digits in (2, 3, 4):
