@@ -191,6 +191,8 @@ pub fn find_all(calculator: Calculator) -> List<Puzzle> {
   var puzzles = List<Puzzle>()
   for target in 1..calculator.largest + 1 {
     invariant every puzzle in puzzles { puzzle.target < target }
+
+    // No target so far has been missed, and none has been let in wrongly.
     invariant every max_par: Int {
       puzzles.count(puzzle => puzzle.solution.size <= max_par)
         == range_list(1, target).count(done => ideas.is_puzzle(calculator, done, max_par))

@@ -44,16 +44,8 @@ pub fn Search.fewest_presses(self, target: Number) -> Size? {
     same_states(self, presses)
   }
 
-  proof same_typing(self, target)
   route = try @routes.solve(target)
-  proof same_states(self, route.presses)
   route.presses.size
-}
-
-proof fn same_typing(search: Search, number: Number) {
-  claim is_typable(search.routes.calculator, number) == is_typable(search.calculator, number)
-
-  if number >= 10 { same_typing(search, number / 10) }
 }
 
 // Breaking an operator comes to the same as never pressing it.

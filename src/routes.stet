@@ -146,7 +146,6 @@ fn extend_from(
   var improved = false
   for operators_done, operator in calculator.operators {
     invariant improved or best == old best
-    invariant room_to_improve(best) <= room_to_improve(old best) - if improved { 1 } else { 0 }
 
     for operands_done, operand in operands {
       invariant room_to_improve(best) <= room_to_improve(old best) - if improved { 1 } else { 0 }

@@ -60,29 +60,10 @@ proof fn keystrokes_type(calculator: Calculator, number: Number) {
   if number >= 10 { keystrokes_type(calculator, number / 10) }
 }
 
-proof fn digits_type(calculator: Calculator, presses: [Button]) {
-  require ideas.uses_only_digits(presses)
-  claim match calculator.state_after(presses) {
-    :waiting(total, _) => total == 0
-    :typing(_, _, entry) => is_typable(calculator, entry)
-    :answered(_) => false
-    :error => true
-  }
-
-  if presses.size > 0 { digits_type(calculator, presses[..presses.size - 1]) }
-}
-
 // `is_typable` looks at a number's digits, and agrees with trying every way to press them.
 pub proof fn typable_means_typed(calculator: Calculator, number: Number) {
   require number > 0
   claim is_typable(calculator, number) == ideas.can_be_typed(calculator, number)
 
   if is_typable(calculator, number) { keystrokes_type(calculator, number) }
-  prove every presses: List<Button> {
-    if ideas.uses_only_digits(presses) and calculator.shows(presses, number) {
-      is_typable(calculator, number)
-    }
-  } by {
-    digits_type(calculator, presses)
-  }
 }
