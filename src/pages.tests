@@ -180,3 +180,23 @@ test "no row runs into the calculator, the next row or the edge of the paper" {
     }
   }
 }
+
+test "the rules on the page are the ones that the pars depend on" {
+  rules = words_in(marks_on(worksheet_page(sevens(), has_hints: true)), Area {
+    x: 300,
+    y: 0,
+    width: 540,
+    height: 446,
+  })
+
+  expect rules.join(" ").contains(
+    each(
+      "Par is the fewest presses possible.",
+      "Start each target afresh",
+      "Every press counts, even the = at the end.",
+      "It works from left to right: 2 + 3 × 4 = used to give 20.",
+      "You can type numbers with more than one digit.",
+      "Shortcuts such as × = and = = don't work.",
+    )
+  )
+}

@@ -35,7 +35,7 @@ pub fn marks_on(drawn: Str) -> List<Mark> {
           width: measure(tag, "width"),
           height: measure(tag, "height"),
         },
-        words: if tag.starts_with("text") { content } else { none },
+        words: if tag.starts_with("text") { content?.replace("&#39;", "'") } else { none },
         fill: attribute(tag, "fill") else "",
       })
       else => {}
