@@ -32,21 +32,45 @@ can make the page longer. The exit code is 1 if there are too few puzzles, 2 for
 
 ## What's proved
 
-These hold for every set of keys and every display, on the calculator in src/calculator.stet.
+These hold for every set of keys and every display. They're about the calculator that
+src/calculator.stet defines, and src/ideas.stet says what counts as a puzzle on it.
 
-- No sequence of presses shows a target in fewer than its par, and its solution takes exactly par.
-- A solution uses only working keys. Each step is exact, and shows a whole number from 0 to the
+Of each puzzle:
+- No sequence of presses shows the target in fewer than its par, and its solution takes exactly par.
+  No route that ties with it has a lower largest number.
+- The solution uses only working keys. Each step is exact, and shows a whole number from 0 to the
   display's largest.
-- No sequence of digits alone shows a target.
+- No sequence of digits alone shows the target.
+- All of its shortest routes overshoot, or they all divide, or + and − alone can reach it but take
+  at least three presses more.
+- Each trick that's recorded for it is true, and so is the trick's number: the solution's largest
+  display, or the fewest presses with only + and −.
+- A pupil can meet par by the trick that's chosen for the hint.
 - The displays that are worked out for the answer key are the calculator's, press by press.
-- A sheet that's made has as many targets as were asked for, all on its own calculator, and none
-  above `--max-par`.
+
+Of each sheet:
+- It has as many targets as were asked for, all different, all on its own calculator, in order of
+  par, and none above `--max-par`.
+- Most of its keys are broken, and its display has as many digits as `--digits` says.
+- A calculator is refused just when it has too few puzzles within `--max-par`, and the number found
+  is how many it has.
+- Without `--keys`, a sheet is refused just when each of the calculators that its seed tries has too
+  few, and the number found is the most that any of them has. One that wasn't tried may have enough.
+- Making it never runs forever.
+
+The proofs begin once the options have been read, and stop before anything is put into words or
+drawn. They don't limit how long a sheet takes. Nor do they rule out a panic: indexes and sums that
+the compiler can't prove safe are checked at run time.
 
 ## What's only tested
 
 - That the calculator acts like a real one, by examples and against two separate versions.
-- That each target's shortest routes overshoot, divide or save presses, as its hint says. This is
-  compared with a slow search of single presses.
-- That the search ends, and that a sheet's targets are different and varied.
-- Reading the options, and all that's printed or drawn. test/pages.py reads the saved pages back and
-  replays every solution on them.
+- That a puzzle lists all the tricks that apply to it. This is compared with a slow search of single
+  presses, with up to five digit keys and on each width of display.
+- That a sheet's targets are varied, and that a seed makes the same sheet again.
+- Reading the options, including which keys `--keys` names, and the exit codes.
+- All that's printed or drawn. The tests read the pages back, and check the words of each hint and
+  explanation, which keys look as if they work, the display's range, and that keys, boxes and rows
+  don't overlap. They know where a piece of text is placed, but not how wide a font makes it.
+- That the built program's pages and printed answers agree. test/pages.py replays every solution on
+  its own calculator, and checks each hint and explanation against it.
