@@ -1,5 +1,5 @@
 // These tests run the real main on a simulated machine.
-import server/scenarios { CommandResult, read_file, run_command, write_file }
+import server/scenarios { CommandResult, main_host, read_file, run_command, write_file }
 
 fn with_tool(scene: fn()) { scenarios.run(main, autostart: false, scene) }
 
@@ -79,5 +79,22 @@ test "it says so if the pages can't be saved" with scenarios {
   with_tool(() => {
     write_file("taken", "a file, not a folder")
     expect run_command("-s 1 --out taken") is CommandResult { exit_code: 3, stdout: "", .. }
+  })
+}
+
+fn saved_pages(folder: Str) -> (Text?, Text?) {
+  (read_file("{folder}/worksheet.svg"), read_file("{folder}/key.svg"))
+}
+
+test "if there's no room for the new key, both of the old pages stay" with scenarios {
+  with_tool(() => {
+    expect run_command("-s 1 --out week").exit_code == 0
+    before = saved_pages("week")
+
+    // A worksheet takes about 20 KB, and a key about 36 KB.
+    main_host().edit_disk(disk => disk.free_bytes = 25_000)
+    outcome = run_command("-s 2 --out week")
+    expect outcome.exit_code == 3 and outcome.stderr.contains("key.svg")
+    expect saved_pages("week") == before
   })
 }
