@@ -98,3 +98,30 @@ test "if there's no room for the new key, both of the old pages stay" with scena
     expect saved_pages("week") == before
   })
 }
+
+const first_sheet = "--keys 37+x --digits 2 -n 1 -s 1"
+const second_sheet = "--keys 29-x --digits 2 -n 1 -s 1"
+
+test "whatever fails, a saved worksheet has its own key beside it" with scenarios {
+  with_tool(() => {
+    expect run_command("{second_sheet} --out undisturbed").exit_code == 0
+    expect run_command("{first_sheet} --out week").exit_code == 0
+    before = saved_pages("week")
+    wanted = saved_pages("undisturbed")
+
+    outcome = simulate(() => run_command("{second_sheet} --out week"))
+    left = saved_pages("week")
+    expect left == before or left == wanted or left == (none, before.1) or left == (none, wanted.1)
+    if outcome.exit_code == 0 { expect left == wanted }
+
+    // Running it again finishes the job.
+    expect run_command("{second_sheet} --out week").exit_code == 0
+    expect saved_pages("week") == wanted
+  })
+}
+
+test "two runs that save to one folder don't mix their pages" with scenarios {
+  with_tool(() => {
+    scenarios.check_concurrent("{first_sheet} --out week", "{second_sheet} --out week")
+  })
+}
