@@ -20,6 +20,7 @@
    after every press. Each hint and explanation is true, and no row runs into another.
 8. A sheet's targets are all different.
 9. A calculator is refused only if it really has too few puzzles.
+10. A saved worksheet always has its own key beside it.
 
 ## Other rules
 - An operator shows the running total, just as = does.
@@ -34,5 +35,7 @@
 - A random calculator keeps two or three digits, and three or four operators. If it has too few
   puzzles, another is tried, up to 50 in all. A sheet is never padded with plain targets.
 - A sheet prefers targets that differ in par, trick, opening and size, and lists them by rising par.
-- The two pages are saved one after the other, so a failed save can leave an older key beside a new
-  worksheet. Each has its seed at the foot, as its sheet number.
+- Each page has its seed at the foot, as its sheet number.
+- If the new pages can't be written out, the old ones stay. If a save is cut short after that, it can
+  leave a key with no worksheet. Runs that save to the same folder take turns.
+- `--out` may be a link to a folder, but a page that's a link is refused.

@@ -69,6 +69,8 @@ the compiler can't prove safe are checked at run time.
   presses, with up to five digit keys and on each width of display.
 - That a sheet's targets are varied, and that a seed makes the same sheet again.
 - Reading the options, including which keys `--keys` names, and the exit codes.
+- That a saved worksheet has its own key beside it. This is tried with a failing disk, a kill and a
+  power cut at each step of a save, and with two runs at once.
 - All that's printed or drawn. The tests read the pages back, and check the words of each hint and
   explanation, which keys look as if they work, the display's range, and that keys, boxes and rows
   don't overlap. They know where a piece of text is placed, but not how wide a font makes it.
