@@ -105,7 +105,7 @@ fn caption(words: Str) -> Html { svg.text(cells_left, 18, words, 13, svg.faint) 
 
 fn blank_cells(puzzle: Puzzle, has_hint: Bool) -> List<Html> {
   var shapes = List.filled_by(puzzle.par(), at => svg.box(cell(at), "none", svg.faint))
-  if has_hint { shapes.push(caption("Hint: {puzzle.tricks[0].hint()}")) }
+  if has_hint { shapes.push(caption("Hint: {puzzle.hint().words}")) }
   shapes
 }
 

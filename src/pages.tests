@@ -139,7 +139,7 @@ test "each row of the worksheet has its own target, par, hint and empty boxes" {
     rows = strips(marks)
     expect rows.size == sheet.puzzles.size
     for at, puzzle in sheet.puzzles {
-      hint = "Hint: {puzzle.tricks[0].hint()}"
+      hint = "Hint: {puzzle.hint().words}"
       expect words_in(marks, rows[at])
         == ["{at + 1}. Make", "{puzzle.target}", "par {puzzle.par()}", hint]
       expect cells_in(marks, rows[at]).size == puzzle.par()

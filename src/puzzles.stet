@@ -13,12 +13,10 @@ pub type Trick =
   | overshoot(peak: Number)         // No route that stays at or below the target is as short.
   | shortcut(obvious_presses: Int)  // The fewest presses with only + and − are several more.
 
-pub fn Trick.hint(self) -> Str {
-  match self {
-    :divide => "Division helps."
-    :overshoot(_) => "Go past it, then come back."
-    :shortcut(_) => "Multiplying saves presses."
-  }
+pub table Hint | words: Str {
+  divide       | "Division helps."
+  overshoot    | "Go past it, then come back."
+  multiply     | "Multiplying saves presses."
 }
 
 // These presses show the target. No others do so sooner, or as soon and with a lower peak.
@@ -84,6 +82,26 @@ pub fn Puzzle.operators(self) -> List<Operator> {
   @solution.filter_map(button => if button is :operator(operator) { operator } else { none })
 }
 
+pub fn Puzzle.hint(self) -> Hint {
+  // The answer key's own solution takes the hint, and the hint is of some use.
+  spec par = @solution.size
+  claim match result {
+    :divide => @solution.has(:operator(:divide))
+      and (must_divide(@calculator, @target, par)
+        or beats_obvious_method(@calculator, @target, par))
+    :overshoot =>
+      @calculator.peak(@solution) > @target and must_overshoot(@calculator, @target, par)
+    :multiply =>
+      @solution.has(:operator(:multiply)) and beats_obvious_method(@calculator, @target, par)
+  }
+
+  match @tricks[0] {
+    :divide => :divide
+    :overshoot(_) => :overshoot
+    :shortcut(_) => :multiply
+  }
+}
+
 // A pupil who follows the solution never meets a broken key or an error.
 pub proof fn solution_can_be_followed(puzzle: Puzzle) {
   claim every button in puzzle.solution { puzzle.calculator.works(button) }
@@ -117,10 +135,10 @@ pub proof fn hint_can_be_followed(puzzle: Puzzle) {
   claim any presses: List<Button> {
     presses.size == puzzle.par()
       and calculator.shows(presses, puzzle.target)
-      and match puzzle.tricks[0] {
+      and match puzzle.hint() {
         :divide => presses.has(:operator(:divide))
-        :overshoot(_) => calculator.peak(presses) > puzzle.target
-        :shortcut(_) => presses.has(:operator(:multiply)) and not presses.has(:operator(:divide))
+        :overshoot => calculator.peak(presses) > puzzle.target
+        :multiply => presses.has(:operator(:multiply)) and not presses.has(:operator(:divide))
       }
   }
 }

@@ -27,12 +27,12 @@ test "a puzzle's hint and explanation name its own tricks" {
     ),
   )
   puzzle = puzzle_for(keys, target) else panic("not a puzzle")
-  expect puzzle.tricks[0].hint() == hint
+  expect puzzle.hint().words == hint
   expect explanation(puzzle) == words
 }
 
 test "the hint fits the key's route where one that multiplies ties with one that divides" {
   puzzle = puzzle_for("37+-x/", 991) else panic("not a puzzle")
   expect puzzle.operators() == [:subtract, :divide, :add]
-  expect puzzle.tricks[0].hint() == "Division helps."
+  expect puzzle.hint().words == "Division helps."
 }

@@ -138,7 +138,7 @@ fn dullness(puzzle: Puzzle) -> Int {
 fn likeness(a: Puzzle, b: Puzzle) -> Int {
   var score = 0
   if a.par() == b.par() { score += 3 }
-  if a.tricks[0].hint() == b.tricks[0].hint() { score += 2 }
+  if a.hint() == b.hint() { score += 2 }
   if a.operators() == b.operators() { score += 5 }
   if a.solution.first_items(4) == b.solution.first_items(4) { score += 5 }
   if (a.target - b.target).abs() * 8 < max(a.target, b.target) { score += 3 }

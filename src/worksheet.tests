@@ -12,7 +12,7 @@ test "any seed breaks most keys and sets eight different targets, easiest first"
 
 test "a sheet mixes its tricks and its pars" {
   sheet = for_calculator(with_keys("37+-x/"), usual(each(0..5)))
-  expect Set.of(sheet.puzzles.map(puzzle => "{puzzle.tricks[0].hint()}")).size == 3
+  expect Set.of(sheet.puzzles.map(puzzle => puzzle.hint())).size == 3
   expect Set.of(sheet.puzzles.map(puzzle => puzzle.par())).size >= 4
 }
 
