@@ -17,7 +17,8 @@
 6. Every target takes an idea: all of its shortest routes overshoot, or all divide, or they beat the
    obvious method by several presses.
 7. The pages tell the truth: the picture shows which keys work, and the answer key shows the display
-   after every press. Each hint and explanation is true, and no row runs into another.
+   after every press. Each hint and explanation is true, the key's route takes the hint, and no row
+   runs into another.
 8. A sheet's targets are all different.
 9. A calculator is refused only if it really has too few puzzles.
 10. A saved worksheet always has its own key beside it.
@@ -30,8 +31,7 @@
 - A route overshoots if the display is ever above the target, even while a number is being typed.
 - Where shortest routes tie, the key shows one whose largest number is lowest.
 - A hint is about dividing if every shortest route divides, or else about overshooting if they all
-  overshoot, or else about multiplying. Rarely, a route that multiplies ties with one that only
-  divides, and the key shows that one, as for 991 with the keys `37+-x/`.
+  overshoot, or else about multiplying if the key's route multiplies, or else about dividing.
 - A random calculator keeps two or three digits, and three or four operators. If it has too few
   puzzles, another is tried, up to 50 in all. A sheet is never padded with plain targets.
 - A sheet prefers targets that differ in par, trick, opening and size, and lists them by rising par.

@@ -45,7 +45,7 @@ Of each puzzle:
   at least three presses more.
 - Each trick that's recorded for it is true, and so is the trick's number: the solution's largest
   display, or the fewest presses with only + and −.
-- A pupil can meet par by the trick that's chosen for the hint.
+- Its solution uses the idea that's chosen for the hint, so a pupil who takes the hint can meet par.
 - The displays that are worked out for the answer key are the calculator's, press by press.
 
 Of each sheet:

@@ -98,7 +98,8 @@ pub fn Puzzle.hint(self) -> Hint {
   match @tricks[0] {
     :divide => :divide
     :overshoot(_) => :overshoot
-    :shortcut(_) => :multiply
+    // A route that multiplies always meets par, but the solution may be a tied one that divides.
+    :shortcut(_) => if @solution.has(:operator(:multiply)) { :multiply } else { :divide }
   }
 }
 

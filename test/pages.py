@@ -63,7 +63,8 @@ def hint_for(remark, target, presses, shown, keys, largest):
     slow = obvious_presses(frozenset(keys), largest)[target]
     assert remark == f"would take {slow} presses without × or ÷", (target, remark)
     assert slow >= len(presses) + 3, (target, remark)
-    return "Multiplying saves presses."
+    assert "×" in presses or "÷" in presses, (target, remark)
+    return "Multiplying saves presses." if "×" in presses else "Division helps."
 
 
 def check_printed(printed, keys, largest, answers):
@@ -101,6 +102,9 @@ def check(options, count):
 for digits in (2, 3, 4):
     for seed in range(10):
         check(f"--digits {digits} --seed {seed}", count=8)
+
+# Every target, including one whose saving comes from ÷ in the key, though × would do as well.
+check("--keys 37+-x/ --max-par 30 --seed 1", count=556)
 
 # The most numbers to type, and then very long routes, each with nearly all of its targets.
 check("--keys 56789- --digits 4 --max-par 1000 --seed 1", count=9000)
