@@ -28,8 +28,20 @@ test "it prints each solution with the display after every press" with scenarios
 test "the last line's options make the same sheet again" with scenarios {
   with_tool(() => {
     first = run_command(each("", "--seed -5 --digits 2 -n 3 --max-par 7"))
-    (_, some(recipe)) = first.stdout.cut_text("To make it again: ") else panic("no recipe")
-    expect run_command(recipe.trim()) == first
+    expect run_command(recipe_in(first.stdout)) == first
+  })
+}
+
+fn recipe_in(text: Str) -> Str {
+  (_, some(rest)) = text.cut_text("To make it again: ") else panic("no recipe")
+  rest.cut('<').0.trim()
+}
+
+test "a worksheet without hints is made again without them" with scenarios {
+  with_tool(() => {
+    recipe = recipe_in(run_command("-s 1 --no-hints").stdout)
+    expect run_command("{recipe} --out again").exit_code == 0
+    expect read_file("again/worksheet.svg") is some(page) and not page.contains("Hint:")
   })
 }
 
