@@ -45,6 +45,31 @@ test "a worksheet without hints is made again without them" with scenarios {
   })
 }
 
+type FewTargets = Int where 1 <= it <= 4
+type RoomyPar = Int where it >= 7
+
+test "whatever the options, the key's footer makes both pages and the answers again" (
+  count: FewTargets,
+  max_par: RoomyPar,
+  seed: Int?,
+  has_keys: Bool,
+  is_narrow: Bool,
+  no_hints: Bool,
+) with scenarios {
+  var options = "-n {count} --max-par {max_par}"
+  if seed is some(number) { options += " -s {number}" }
+  if has_keys { options += " -k ÷7×3+" }
+  if is_narrow { options += " --digits 2" }
+  if no_hints { options += " --no-hints" }
+  with_tool(() => {
+    first = run_command("{options} --out first")
+    recipe = recipe_in(read_file("first/key.svg") else panic("not saved"))
+    expect recipe == recipe_in(first.stdout)
+    expect run_command("{recipe} --out again") == first
+    expect saved_pages("again") == saved_pages("first")
+  })
+}
+
 test "each option reaches the sheet, and the defaults are the README's" with scenarios {
   (options, display, recipe) = each(
     ("-k 73x+ -s 5", 999, "--keys 37+x --digits 3 --count 8 --max-par 10 --seed 5"),
