@@ -67,7 +67,8 @@ the compiler can't prove safe are checked at run time.
 - That the calculator acts like a real one, by examples and against two separate versions.
 - That a puzzle lists all the tricks that apply to it. This is compared with a slow search of single
   presses, with up to five digit keys and on each width of display.
-- That a sheet's targets are varied, and that a seed makes the same sheet again.
+- That a sheet's targets are varied, and that the options after "To make it again" make the same
+  pages and answers.
 - Reading the options, including which keys `--keys` names, and the exit codes.
 - That a saved worksheet has its own key beside it. This is tried with a failing disk, a kill and a
   power cut at each step of a save, and with two runs at once.

@@ -29,13 +29,24 @@ Options is cli.Cli {
 fn make_sheet(options: Options, seed: Int) -> Worksheet {
   claim terminates
   claim if succeeds {
-    result.request == Request { seed, count: options.count, max_par: options.max_par }
-      and result.calculator.largest + 1 == 10.power(options.digits)
+    result.calculator.largest + 1 == 10.power(options.digits)
       and result.calculator.is_mostly_broken()
+      and result.request == Request {
+        seed,
+        count: options.count,
+        max_par: options.max_par,
+        has_hints: not options.no_hints,
+      }
   }
 
   largest = Number(10.pow(options.digits) - 1)
-  request = Request { seed, count: options.count, max_par: options.max_par }
+  request = Request {
+    seed,
+    count: options.count,
+    max_par: options.max_par,
+    has_hints: not options.no_hints,
+  }
+
   keys = options.keys else return worksheet.for_random_calculator(largest, request)
   worksheet.for_calculator(notation.read_calculator(keys, largest), request)
 }
@@ -43,10 +54,10 @@ fn make_sheet(options: Options, seed: Int) -> Worksheet {
 // Two files can't be replaced in one step, so this makes sure that a worksheet is never left beside
 // another sheet's key. Both pages are written out before the old ones are touched. Then the old
 // worksheet goes, the key is replaced, and the new worksheet comes last.
-fn save_pages(path: Path, sheet: Worksheet, has_hints: Bool) {
+fn save_pages(path: Path, sheet: Worksheet) {
   folder = io.Folder.open_or_create(path)
   _lock = folder.lock()
-  save_after(folder, "worksheet.svg", pages.worksheet_page(sheet, has_hints), () => {
+  save_after(folder, "worksheet.svg", pages.worksheet_page(sheet), () => {
     save_after(folder, "key.svg", pages.key_page(sheet), () => folder.remove("worksheet.svg"))
   })
 }
@@ -59,8 +70,8 @@ fn save_after(folder: io.Folder, name: Str, page: Str, step: fn() fails io.Error
   })
 }
 
-fn deliver(sheet: Worksheet, options: Options) {
-  if options.out is some(folder) { save_pages(folder.path(), sheet, not options.no_hints) }
+fn deliver(sheet: Worksheet, out: cli.File?) {
+  if out is some(folder) { save_pages(folder.path(), sheet) }
   io.with_stdout(print => print(wording.answer_key(sheet)))
 }
 
@@ -76,7 +87,7 @@ fn main() -> u8 {
     }
   }
 
-  deliver(sheet, options) catch e { return io.report(3, "broken-calculator: {e}") }
+  deliver(sheet, options.out) catch e { return io.report(3, "broken-calculator: {e}") }
 
   0
 }

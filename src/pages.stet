@@ -22,8 +22,8 @@ const cell_gap = 5
 const line_height = 60
 const caption_height = 25
 
-pub fn worksheet_page(sheet: Worksheet, has_hints: Bool) -> Text {
-  rows = sheet.puzzles.map(puzzle => blank_cells(puzzle, has_hints))
+pub fn worksheet_page(sheet: Worksheet) -> Text {
+  rows = sheet.puzzles.map(puzzle => blank_cells(puzzle, sheet.request.has_hints))
   page(
     sheet,
     corner: "Name ________________________",

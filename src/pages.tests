@@ -3,8 +3,13 @@ import ./helpers { with_keys }
 import ./reader { Mark, boxes_in, is_inside, marks_on, overlap, words_in }
 import ./worksheet { Request }
 
-fn sevens() -> Worksheet {
-  worksheet.for_calculator(with_keys("7/", 99), Request { seed: 1, count: 2, max_par: 10 })
+fn sevens(has_hints: Bool = true) -> Worksheet {
+  worksheet.for_calculator(with_keys("7/", 99), Request {
+    seed: 1,
+    count: 2,
+    max_par: 10,
+    has_hints,
+  })
 }
 
 // All the words on a page, with a bar after each piece.
@@ -13,7 +18,7 @@ fn words_on(drawn: Str) -> Text {
 }
 
 test "the worksheet has each target, its par and a box for each press, but no answers" {
-  drawn = worksheet_page(sevens(), has_hints: true)
+  drawn = worksheet_page(sevens())
   expect words_on(drawn).contains(
     "|1. Make|1|par 4|Hint: Division helps.|2. Make|11|par 5|Hint: Division helps.|Sheet 1|"
   )
@@ -22,7 +27,7 @@ test "the worksheet has each target, its par and a box for each press, but no an
 }
 
 test "hints can be left off" {
-  expect words_on(worksheet_page(sevens(), has_hints: false))
+  expect words_on(worksheet_page(sevens(has_hints: false)))
     .contains("|1|par 4|2. Make|11|par 5|Sheet")
 }
 
@@ -48,7 +53,7 @@ test "eight targets fit on A4, and more make the page longer" {
 // A sheet with no targets can be made for any calculator, and still has the top of each page.
 fn both_tops(keys: Calculator, seed: Int) -> List<List<Mark>> {
   sheet = worksheet.for_calculator(keys, Request { seed, count: 0, max_par: 10 })
-  [marks_on(worksheet_page(sheet, has_hints: true)), marks_on(key_page(sheet))]
+  [marks_on(worksheet_page(sheet)), marks_on(key_page(sheet))]
 }
 
 fn find_words(marks: [Mark], ending: Str) -> Area {
@@ -135,7 +140,7 @@ fn cells_in(marks: [Mark], strip: Area) -> List<Area> {
 
 test "each row of the worksheet has its own target, par, hint and empty boxes" {
   for sheet in varied_sheets() {
-    marks = marks_on(worksheet_page(sheet, has_hints: true))
+    marks = marks_on(worksheet_page(sheet))
     rows = strips(marks)
     expect rows.size == sheet.puzzles.size
     for at, puzzle in sheet.puzzles {
@@ -168,7 +173,7 @@ test "each row of the key reads in order, with the display under each press" {
 
 test "no row runs into the calculator, the next row or the edge of the paper" {
   for sheet in varied_sheets() {
-    marks = marks_on(each(worksheet_page(sheet, has_hints: true), key_page(sheet)))
+    marks = marks_on(each(worksheet_page(sheet), key_page(sheet)))
     paper = marks[0].area
     expect marks.all(mark => is_inside(mark.area, paper))
 
@@ -182,12 +187,8 @@ test "no row runs into the calculator, the next row or the edge of the paper" {
 }
 
 test "the rules on the page are the ones that the pars depend on" {
-  rules = words_in(marks_on(worksheet_page(sevens(), has_hints: true)), Area {
-    x: 300,
-    y: 0,
-    width: 540,
-    height: 446,
-  })
+  rules =
+    words_in(marks_on(worksheet_page(sevens())), Area { x: 300, y: 0, width: 540, height: 446 })
 
   expect rules.join(" ").contains(
     each(

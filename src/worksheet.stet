@@ -16,7 +16,7 @@ const operator_sets: List<List<Operator>> = [
   [:add, :subtract, :multiply, :divide],
 ]
 
-pub data Request { seed: Int, count: Int, max_par: Int }
+pub data Request { seed: Int, count: Int, max_par: Int, has_hints: Bool = true }
 
 pub type Worksheet {
   pub readonly request: Request,
