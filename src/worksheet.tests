@@ -26,6 +26,11 @@ test "it sets every puzzle if asked, and refuses to set more" {
   expect for_calculator(keys, Request { ..usual(1), count: 4 }) fails TooFewPuzzles { found: 3 }
 }
 
+test "a request that few calculators can meet is met with any seed" {
+  request = Request { seed: each(1..=6), count: 8, max_par: 4 }
+  expect for_random_calculator(99, request).puzzles.size == 8
+}
+
 test "it gives up when no calculator has enough" {
   expect for_random_calculator(99, Request { ..usual(1), count: 100 }) fails TooFewPuzzles { .. }
 }
