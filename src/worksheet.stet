@@ -55,6 +55,19 @@ pub fn for_calculator(calculator: Calculator, request: Request) -> Worksheet {
   Worksheet { request, calculator, puzzles: chosen }
 }
 
+// A seed can choose this calculator, whose digits are listed in order.
+spec fn can_be_chosen(calculator: Calculator, largest: Number) -> Bool {
+  calculator.largest == largest
+    and calculator.is_mostly_broken()
+    and operator_sets.has(calculator.operators)
+    and is_two_or_three_digits(calculator.digits)
+}
+
+spec fn is_two_or_three_digits(digits: [Digit]) -> Bool {
+  (digits.size == 2 and digits[0] < digits[1])
+    or (digits.size == 3 and digits[0] < digits[1] < digits[2])
+}
+
 pub fn for_random_calculator(largest: Number, request: Request) -> Worksheet {
   spec tried = random_calculators(largest, request.seed)
   claim if succeeds {
@@ -69,6 +82,15 @@ pub fn for_random_calculator(largest: Number, request: Request) -> Worksheet {
   claim if fails TooFewPuzzles(few) {
     (any calculator in tried { puzzle_count(calculator, request.max_par) == few.found })
       and every calculator in tried { puzzle_count(calculator, request.max_par) <= few.found }
+  }
+
+  // A refusal is never down to an unlucky seed.
+  claim if fails TooFewPuzzles(few) {
+    few.found < request.count and every calculator: Calculator {
+      if can_be_chosen(calculator, largest) {
+        puzzle_count(calculator, request.max_par) <= few.found
+      }
+    }
   }
 
   var most_found: Size = 0
