@@ -20,7 +20,8 @@
    after every press. Each hint and explanation is true, the key's route takes the hint, and no row
    runs into another.
 8. A sheet's targets are all different.
-9. A calculator is refused only if it really has too few puzzles.
+9. A calculator is refused only if it really has too few puzzles, and a request is never refused
+   because of its seed.
 10. A saved worksheet always has its own key beside it.
 
 ## Other rules
@@ -32,8 +33,9 @@
 - Where shortest routes tie, the key shows one whose largest number is lowest.
 - A hint is about dividing if every shortest route divides, or else about overshooting if they all
   overshoot, or else about multiplying if the key's route multiplies, or else about dividing.
-- A random calculator keeps two or three digits, and three or four operators. If it has too few
-  puzzles, another is tried, up to 50 in all. A sheet is never padded with plain targets.
+- A random calculator keeps two or three digits and three operators, or two digits and all four. If
+  it has too few puzzles, another is tried, until all 705 have been. A sheet is never padded with
+  plain targets.
 - A sheet prefers targets that differ in par, trick, opening and size, and lists them by rising par.
 - Each page has its seed at the foot, as its sheet number.
 - If the new pages can't be written out, the old ones stay. If a save is cut short after that, it can

@@ -28,7 +28,8 @@ The last one leaves 1, 2, 5, −, ×, ÷ and = working, and prints puzzles like 
 
 Print the pages from a browser. The defaults fill a sheet of A4, and more targets or a par above 10
 can make the page longer. The exit code is 1 if there are too few puzzles, 2 for a wrong option, and
-3 if the output can't be written.
+3 if the output can't be written (or 141 if a pipe's reader has gone). Without `--keys`, it tries
+every calculator before it gives up, which takes about half a minute with `--digits 4`.
 
 ## What's proved
 
@@ -54,8 +55,8 @@ Of each sheet:
 - Most of its keys are broken, and its display has as many digits as `--digits` says.
 - A calculator is refused just when it has too few puzzles within `--max-par`, and the number found
   is how many it has.
-- Without `--keys`, a sheet is refused just when each of the calculators that its seed tries has too
-  few, and the number found is the most that any of them has. One that wasn't tried may have enough.
+- Without `--keys`, a sheet is refused only if every calculator that a seed can choose has too few,
+  and none of them has more than the number found. NOTES.md says which those are.
 - Making it never runs forever.
 
 The proofs begin once the options have been read, and stop before anything is put into words or

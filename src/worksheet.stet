@@ -4,7 +4,7 @@ import ./calculator { Calculator, Digit, Number, Operator }
 import ./ideas { puzzle_count }
 import ./puzzles { Puzzle }
 
-// How many calculators to break before deciding that a request asks too much.
+// How many calculators to break at random before going through them all.
 const attempts = 50
 
 // Each has + or − for the obvious method, and × or ÷ to beat it with.
@@ -69,7 +69,7 @@ spec fn is_two_or_three_digits(digits: [Digit]) -> Bool {
 }
 
 pub fn for_random_calculator(largest: Number, request: Request) -> Worksheet {
-  spec tried = random_calculators(largest, request.seed)
+  spec tried = calculators_to_try(largest, request.seed)
   claim if succeeds {
     result.request == request
       and result.calculator.largest == largest
@@ -94,7 +94,18 @@ pub fn for_random_calculator(largest: Number, request: Request) -> Worksheet {
   }
 
   var most_found: Size = 0
-  for calculator in random_calculators(largest, request.seed) {
+  for at, calculator in calculators_to_try(largest, request.seed) {
+    invariant every earlier in tried[..at] {
+      puzzle_count(earlier, request.max_par) <= most_found
+        and puzzle_count(earlier, request.max_par) < request.count
+    }
+
+    invariant if at == 0 {
+      most_found == 0
+    } else {
+      any earlier in tried[..at] { puzzle_count(earlier, request.max_par) == most_found }
+    }
+
     return for_calculator(calculator, request) catch e {
       most_found = max(most_found, e.found)
       continue
@@ -102,6 +113,97 @@ pub fn for_random_calculator(largest: Number, request: Request) -> Worksheet {
   }
 
   fail TooFewPuzzles { found: most_found }
+}
+
+// The random ones come first, since they make each set of operators as likely as any other.
+fn calculators_to_try(largest: Number, seed: Int) -> List<Calculator> {
+  claim result.size >= attempts
+  claim every calculator in result {
+    calculator.largest == largest and calculator.is_mostly_broken()
+  }
+
+  claim every calculator: Calculator {
+    if can_be_chosen(calculator, largest) { result.has(calculator) }
+  }
+
+  var rng = random.stream(seed, 3), rest = every_calculator(largest)
+  rng.shuffle(edit rest)
+  random_calculators(largest, seed) + rest
+}
+
+fn every_calculator(largest: Number) -> List<Calculator> {
+  claim every calculator in result { can_be_chosen(calculator, largest) }
+  claim every calculator: Calculator {
+    if can_be_chosen(calculator, largest) { result.has(calculator) }
+  }
+
+  var calculators = List<Calculator>()
+  all_sets = digit_sets()
+  for operators_done, operators in operator_sets {
+    invariant every calculator: Calculator {
+      if can_be_chosen(calculator, largest)
+          and operator_sets[..operators_done].has(calculator.operators) {
+        calculators.has(calculator)
+      }
+    }
+
+    for digits_done, digits in all_sets {
+      invariant every calculator: Calculator {
+        if can_be_chosen(calculator, largest)
+            and (operator_sets[..operators_done].has(calculator.operators)
+              or (calculator.operators == operators
+                and all_sets[..digits_done].has(calculator.digits))) {
+          calculators.has(calculator)
+        }
+      }
+
+      if digits.size + operators.size <= calculator.most_working_keys {
+        calculators.push(Calculator { digits, operators, largest })
+      }
+    }
+  }
+
+  calculators
+}
+
+fn digit_sets() -> List<List<Digit>> {
+  claim every digits in result { is_two_or_three_digits(digits) }
+  claim every digits: List<Digit> {
+    if is_two_or_three_digits(digits) { result.has(digits) }
+  }
+
+  var sets = List<List<Digit>>()
+  for first in 0..10 {
+    invariant every digits: List<Digit> {
+      if is_two_or_three_digits(digits) and digits[0] < first { sets.has(digits) }
+    }
+
+    for second in first + 1..10 {
+      invariant every digits: List<Digit> {
+        if is_two_or_three_digits(digits)
+            and (digits[0] < first or (digits[0] == first and digits[1] < second)) {
+          sets.has(digits)
+        }
+      }
+
+      sets.push([first, second])
+      for third in second + 1..10 {
+        invariant every digits: List<Digit> {
+          if is_two_or_three_digits(digits)
+              and (digits[0] < first
+                or (digits[0] == first
+                  and (digits[1] < second
+                    or (digits[1] == second and (digits.size == 2 or digits[2] < third))))) {
+            sets.has(digits)
+          }
+        }
+
+        sets.push([first, second, third])
+      }
+    }
+  }
+
+  sets
 }
 
 fn random_calculators(largest: Number, seed: Int) -> List<Calculator> {

@@ -35,7 +35,7 @@ test "it gives up when no calculator has enough" {
   expect for_random_calculator(99, Request { ..usual(1), count: 100 }) fails TooFewPuzzles { .. }
 }
 
-test "a seed tries 50 calculators, with two or three digits and three or four operators" (
+test "a seed draws 50 calculators, with two or three digits and three or four operators" (
   seed: Int,
 ) {
   calculators = random_calculators(99, seed)
@@ -43,3 +43,6 @@ test "a seed tries 50 calculators, with two or three digits and three or four op
   expect calculators.all(keys => Set.of(keys.digits).size == keys.digits.size)
   expect calculators.all(keys => keys.digits.size is 2 | 3 and Set.of(keys.operators).size is 3 | 4)
 }
+
+// Four sets of three operators go with 45 pairs and 120 triples of digits, and all four with pairs.
+expect Set.of(every_calculator(99)).size == 4 * (45 + 120) + 45
