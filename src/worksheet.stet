@@ -140,13 +140,6 @@ fn every_calculator(largest: Number) -> List<Calculator> {
   var calculators = List<Calculator>()
   all_sets = digit_sets()
   for operators_done, operators in operator_sets {
-    invariant every calculator: Calculator {
-      if can_be_chosen(calculator, largest)
-          and operator_sets[..operators_done].has(calculator.operators) {
-        calculators.has(calculator)
-      }
-    }
-
     for digits_done, digits in all_sets {
       invariant every calculator: Calculator {
         if can_be_chosen(calculator, largest)
@@ -174,18 +167,7 @@ fn digit_sets() -> List<List<Digit>> {
 
   var sets = List<List<Digit>>()
   for first in 0..10 {
-    invariant every digits: List<Digit> {
-      if is_two_or_three_digits(digits) and digits[0] < first { sets.has(digits) }
-    }
-
     for second in first + 1..10 {
-      invariant every digits: List<Digit> {
-        if is_two_or_three_digits(digits)
-            and (digits[0] < first or (digits[0] == first and digits[1] < second)) {
-          sets.has(digits)
-        }
-      }
-
       sets.push([first, second])
       for third in second + 1..10 {
         invariant every digits: List<Digit> {
