@@ -3,10 +3,14 @@
 ## Open questions
 - **What is "the obvious method"?** The spec doesn't say. Here it's to use only + and −, in the
   fewest presses that those allow, and "several presses" means three or more. If + and − can't reach
-  a target at all, no saving is claimed for it.
+  a target at all, no saving is claimed for it, so `--keys 37x` has no puzzles. And with − but no +,
+  a plain product such as 5 × 55 counts as a saving. Should either change?
 - **Does = count as a press?** Here it does, and it's never broken.
 - **Do pocket calculators' shortcuts count,** such as `5 × =` for a square, or `= =` to repeat a
   step? They differ from model to model, so here they're errors, and the worksheet says so.
+- **What paper is it for?** Each page is one picture, as wide as A4 and at least as long. The defaults
+  print on one sheet of A4, but on two of US Letter. A longer page is divided by the browser, and the
+  rows aren't laid out to avoid the cut. The alternative is a file for each sheet of paper.
 
 ## Rules that must always hold
 1. Nobody can beat a printed par without leaving the display's range.

@@ -95,6 +95,7 @@ pub fn for_random_calculator(largest: Number, request: Request) -> Worksheet {
 
   var most_found: Size = 0
   for at, calculator in calculators_to_try(largest, request.seed) {
+    // Those so far all had too few, and `most_found` is the best of them.
     invariant every earlier in tried[..at] {
       puzzle_count(earlier, request.max_par) <= most_found
         and puzzle_count(earlier, request.max_par) < request.count
@@ -141,6 +142,7 @@ fn every_calculator(largest: Number) -> List<Calculator> {
   all_sets = digit_sets()
   for operators_done, operators in operator_sets {
     for digits_done, digits in all_sets {
+      // None that comes before this one has been missed.
       invariant every calculator: Calculator {
         if can_be_chosen(calculator, largest)
             and (operator_sets[..operators_done].has(calculator.operators)
@@ -159,6 +161,7 @@ fn every_calculator(largest: Number) -> List<Calculator> {
   calculators
 }
 
+// Every pair and every triple of digits.
 fn digit_sets() -> List<List<Digit>> {
   claim every digits in result { is_two_or_three_digits(digits) }
   claim every digits: List<Digit> {
@@ -170,6 +173,7 @@ fn digit_sets() -> List<List<Digit>> {
     for second in first + 1..10 {
       sets.push([first, second])
       for third in second + 1..10 {
+        // None that comes before this one has been missed.
         invariant every digits: List<Digit> {
           if is_two_or_three_digits(digits)
               and (digits[0] < first
