@@ -1,13 +1,6 @@
 # Notes
 
 ## Open questions
-- **What is "the obvious method"?** The spec doesn't say. Here it's to use only + and −, in the
-  fewest presses that those allow, and "several presses" means three or more. If + and − can't reach
-  a target at all, no saving is claimed for it, so `--keys 37x` has no puzzles. And with − but no +,
-  a plain product such as 5 × 55 counts as a saving. Should either change?
-- **Does = count as a press?** Here it does, and it's never broken.
-- **Do pocket calculators' shortcuts count,** such as `5 × =` for a square, or `= =` to repeat a
-  step? They differ from model to model, so here they're errors, and the worksheet says so.
 - **What paper is it for?** Each page is one picture, as wide as A4 and at least as long. The defaults
   print on one sheet of A4, but on two of US Letter. A longer page is divided by the browser, and the
   rows aren't laid out to avoid the cut. The alternative is a file for each sheet of paper.
@@ -29,6 +22,11 @@
 10. A saved worksheet always has its own key beside it.
 
 ## Other rules
+- The obvious method is + and − alone, in the fewest presses that those allow, and "several presses"
+  is three or more. A plain product such as 5 × 55 may count as a saving. Where + and − can't reach
+  a target, no saving is claimed.
+- = counts as a press, and is never broken.
+- Shortcuts such as `× =` and `= =` are errors, and the worksheet says so.
 - An operator shows the running total, just as = does.
 - After =, an operator carries on from the answer, and a digit starts a new sum.
 - An operator or = is an error as the first press, or straight after an operator.
