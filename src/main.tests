@@ -101,6 +101,16 @@ test "it says so if there are too few puzzles" with scenarios {
   })
 }
 
+const alone =
+  "broken-calculator: + or × alone makes no puzzles. Try --keys with another operator too\n"
+
+test "it says that + or × alone makes no puzzles" with scenarios {
+  with_tool(() => {
+    options = each("--keys 37x", "--keys 125+ --count 1 --max-par 50")
+    expect run_command(options) == CommandResult { exit_code: 1, stderr: alone }
+  })
+}
+
 test "--out saves both pages, and still prints the answers" with scenarios {
   with_tool(() => {
     expect run_command("-s 1 --out week/one") == run_command("-s 1")
