@@ -1,5 +1,7 @@
 // These tests run the real main on a simulated machine.
 import server/scenarios { CommandResult, main_host, read_file, run_command, write_file }
+import ./calculator { Calculator, Digit, Operator }
+import ./puzzles
 
 fn with_tool(scene: fn()) { scenarios.run(main, autostart: false, scene) }
 
@@ -108,6 +110,22 @@ test "it says that + or × alone makes no puzzles" with scenarios {
   with_tool(() => {
     options = each("--keys 37x", "--keys 125+ --count 1 --max-par 50")
     expect run_command(options) == CommandResult { exit_code: 1, stderr: alone }
+  })
+}
+
+test "a refusal blames + or × alone just when that's the cause, and otherwise counts the puzzles" (
+  digits: [Digit; 2],
+  operators: [Operator; 2],
+) with scenarios {
+  keys = Calculator { digits: Set.of(digits).keys(), operators, largest: 99 }
+  found = puzzles.find_all(keys).size
+  is_alone = operators == [:add, :add] or operators == [:multiply, :multiply]
+  if is_alone { expect found == 0 }
+
+  too_few = "broken-calculator: found only {found} of the 99 targets. Try other --keys, a lower --count or a higher --max-par\n"
+  with_tool(() => {
+    expect run_command("--keys {notation.write_keys(keys)} --digits 2 -n 99 --max-par 1000")
+      == CommandResult { exit_code: 1, stderr: if is_alone { alone } else { too_few } }
   })
 }
 
