@@ -38,6 +38,7 @@
 - A random calculator keeps two or three digits and three operators, or two digits and all four. If
   it has too few puzzles, another is tried, until all 705 have been. A sheet is never padded with
   plain targets.
+- If the only operator in `--keys` is + or ×, the refusal says that this alone makes no puzzles.
 - A sheet prefers targets that differ in par, trick, opening and size, and lists them by rising par.
 - Each page has its seed at the foot, as its sheet number.
 - If the new pages can't be written out, the old ones stay. If a save is cut short after that, it can

@@ -26,6 +26,9 @@ Options is cli.Cli {
   out as "-o --out FOLDER", keys as "-k --keys KEYS", count as "-n --count", seed as "-s --seed"
 }
 
+// With only + or only ×, no shortest route overshoots, divides or beats the obvious method.
+data LoneOperator {}
+
 fn make_sheet(options: Options, seed: Int) -> Worksheet {
   claim terminates
   claim if succeeds {
@@ -48,7 +51,11 @@ fn make_sheet(options: Options, seed: Int) -> Worksheet {
   }
 
   keys = options.keys else return worksheet.for_random_calculator(largest, request)
-  worksheet.for_calculator(notation.read_calculator(keys, largest), request)
+  calculator = notation.read_calculator(keys, largest)
+  worksheet.for_calculator(calculator, request) catch few {
+    if calculator.operators is [:add] | [:multiply] { fail LoneOperator {} }
+    fail few
+  }
 }
 
 // Two files can't be replaced in one step, so this makes sure that a worksheet is never left beside
@@ -80,6 +87,10 @@ fn main() -> u8 {
   sheet = make_sheet(options, options.seed else Random.below(1_000_000)) catch e {
     return match e {
       notation.KeysProblem(problem) => cli.report(cli.invalid("broken-calculator", problem.message))
+      LoneOperator(_) => io.report(
+        1,
+        "broken-calculator: + or × alone makes no puzzles. Try --keys with another operator too",
+      )
       worksheet.TooFewPuzzles(few) => io.report(
         1,
         "broken-calculator: found only {few.found} of the {options.count} targets. Try other --keys, a lower --count or a higher --max-par",
