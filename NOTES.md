@@ -19,7 +19,8 @@
 8. A sheet's targets are all different.
 9. A calculator is refused only if it really has too few puzzles, and a request is never refused
    because of its seed.
-10. A saved worksheet always has its own key beside it.
+10. However a save ends, a folder never holds pages of two different sheets, or a worksheet page
+    without its own key page.
 
 ## Other rules
 - The obvious method is + and − alone, in the fewest presses that those allow, and "several presses"
@@ -41,6 +42,10 @@
 - If the only operator in `--keys` is + or ×, the refusal says that this alone makes no puzzles.
 - A sheet prefers targets that differ in par, trick, opening and size, and lists them by rising par.
 - Each page has its seed at the foot, as its sheet number.
-- If the new pages can't be written out, the old ones stay. If a save is cut short after that, it can
-  leave a key with no worksheet. Runs that save to the same folder take turns.
-- `--out` may be a link to a folder, but a page that's a link is refused.
+- Saving removes the later pages of whatever sheet was in the folder before. Files with any other
+  name are left alone, even worksheet-2.svg, key-page-1.svg or key-page-02.svg.
+- If the new pages can't all be written out, all the old ones stay. If a save is cut short after
+  that, it can leave some pages missing. Runs that save to the same folder take turns.
+- A run that's killed can leave hidden drafts, such as .key.svg.draft. The next save removes them.
+- `--out` may be a link to a folder. But if an old page is a link, a folder or read-only, the save is
+  refused and the old pages stay, even if that page would only have been removed.

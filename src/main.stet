@@ -1,9 +1,9 @@
 import cli
-import file_changes
 import io
 import ./calculator { Number }
 import ./notation
 import ./pages
+import ./saving
 import ./wording
 import ./worksheet { Request, Worksheet }
 
@@ -58,27 +58,8 @@ fn make_sheet(options: Options, seed: Int) -> Worksheet {
   }
 }
 
-// Two files can't be replaced in one step, so this makes sure that a worksheet is never left beside
-// another sheet's key. Both pages are written out before the old ones are touched. Then the old
-// worksheet goes, the key is replaced, and the new worksheet comes last.
-fn save_pages(path: Path, sheet: Worksheet) {
-  folder = io.Folder.open_or_create(path)
-  _lock = folder.lock()
-  save_after(folder, "worksheet.svg", pages.worksheet_page(sheet), () => {
-    save_after(folder, "key.svg", pages.key_page(sheet), () => folder.remove("worksheet.svg"))
-  })
-}
-
-// Writes the page under a hidden name, and only gives it its own once `step` has succeeded.
-fn save_after(folder: io.Folder, name: Str, page: Str, step: fn() fails io.Error) {
-  file_changes.save_many((edit batch) => {
-    batch.stage(folder, name, file_changes.SaveOptions { mode: 0o666 }, add => add(page))
-    step()
-  })
-}
-
 fn deliver(sheet: Worksheet, out: cli.File?) {
-  if out is some(folder) { save_pages(folder.path(), sheet) }
+  if out is some(folder) { saving.save(folder.path(), pages.draw(sheet)) }
   io.with_stdout(print => print(wording.answer_key(sheet)))
 }
 

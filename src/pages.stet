@@ -22,7 +22,14 @@ const cell_gap = 5
 const line_height = 60
 const caption_height = 25
 
-pub fn worksheet_page(sheet: Worksheet) -> Text {
+// A page of the worksheet, and the page of the key that answers it.
+pub data Page { worksheet: Text, key: Text }
+
+pub fn draw(sheet: Worksheet) -> List<Page> {
+  [Page { worksheet: worksheet_page(sheet), key: key_page(sheet) }]
+}
+
+fn worksheet_page(sheet: Worksheet) -> Text {
   rows = sheet.puzzles.map(puzzle => blank_cells(puzzle, sheet.request.has_hints))
   page(
     sheet,
@@ -32,7 +39,7 @@ pub fn worksheet_page(sheet: Worksheet) -> Text {
   )
 }
 
-pub fn key_page(sheet: Worksheet) -> Text {
+fn key_page(sheet: Worksheet) -> Text {
   footer = "Sheet {sheet.request.seed}. To make it again: {wording.recipe(sheet)}"
   rows = sheet.puzzles.map(solved_cells)
   page(sheet, corner: "Answer key, with the display under each press", footer: footer, rows: rows)
