@@ -2,6 +2,7 @@
 import server/scenarios { CommandResult, main_host, read_file, run_command, write_file }
 import ./calculator { Calculator, Digit, Operator }
 import ./puzzles
+import ./reader
 
 fn with_tool(scene: fn()) { scenarios.run(main, autostart: false, scene) }
 
@@ -137,6 +138,40 @@ test "--out saves both pages, and still prints the answers" with scenarios {
 
     expect run_command("-s 1 --out week/one --no-hints").exit_code == 0
     expect read_file("week/one/worksheet.svg") is some(bare) and not bare.contains("Hint:")
+  })
+}
+
+const a4 = `width="210mm" height="297mm"`
+
+// The lines such as "9. Make 598" on a saved page.
+fn targets_on(path: Str) -> List<Text> {
+  words = reader.marks_on(read_file(path) else panic("not saved")).filter_map(mark => mark.words)
+  var targets = List<Text>()
+  for at, word in words {
+    if word.ends_with(". Make") { targets.push("{word} {words[at + 1]}") }
+  }
+
+  targets
+}
+
+test "twelve targets take two sheets of A4, and the second starts with target 9" with scenarios {
+  with_tool(() => {
+    expect run_command("--seed 3 --count 12 --out week").exit_code == 0
+    kind = each("worksheet", "key")
+    expect targets_on("week/{kind}.svg").size == 8
+    expect targets_on("week/{kind}-page-2.svg")
+      == ["9. Make 598", "10. Make 990", "11. Make 177", "12. Make 751"]
+    expect read_file("week/{kind}{each("", "-page-2")}.svg") is some(page) and page.contains(a4)
+    expect read_file("week/{kind}-page-3.svg") is none
+  })
+}
+
+test "a row that needs two lines of boxes goes whole to the next page" with scenarios {
+  with_tool(() => {
+    expect run_command("--keys 9- --count 9 --max-par 11 --seed 1 --out nines").exit_code == 0
+    kind = each("worksheet", "key")
+    expect targets_on("nines/{kind}.svg").size == 7
+    expect targets_on("nines/{kind}-page-2.svg") == ["8. Make 63", "9. Make 882"]
   })
 }
 
