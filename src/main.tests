@@ -3,6 +3,7 @@ import server/scenarios { CommandResult, main_host, read_file, run_command, writ
 import ./calculator { Calculator, Digit, Operator }
 import ./puzzles
 import ./reader
+import ./svg { Area }
 
 fn with_tool(scene: fn()) { scenarios.run(main, autostart: false, scene) }
 
@@ -173,6 +174,52 @@ test "a row that needs two lines of boxes goes whole to the next page" with scen
     expect targets_on("nines/{kind}.svg").size == 7
     expect targets_on("nines/{kind}-page-2.svg") == ["8. Make 63", "9. Make 882"]
   })
+}
+
+type ManyTargets = Int where 1 <= it <= 32
+
+test "every target is on one page of the worksheet and the same page of the key, within the margins" (
+  count: ManyTargets,
+  seed: Int,
+  has_long_rows: Bool,
+) with scenarios {
+  keys = if has_long_rows { "9-" } else { "37+-x/ --digits 2" }
+  with_tool(() => {
+    run = run_command("--keys {keys} --max-par 40 -n {count} -s {seed} --out week")
+    printed = run.stdout.lines().filter(line => line.contains(". Make "))
+    expect printed.size == count
+
+    var saved = List<Text>(), ending = ".svg", number = 1
+    while read_file("week/worksheet{ending}") is not none {
+      expect targets_on("week/key{ending}") == targets_on("week/worksheet{ending}")
+      saved += targets_on("week/worksheet{ending}")
+      for kind in ["worksheet", "key"] {
+        expect read_file("week/{kind}{ending}") is some(page) and fits_paper(page)
+      }
+
+      number += 1
+      ending = "-page-{number}.svg"
+    }
+
+    expect saved == printed.map(line => "{line.cut(',').0}")
+  })
+}
+
+// The page is the paper's size, and has nothing but its background within 6 mm of an edge.
+fn fits_paper(page: Str) -> Bool {
+  marks = reader.marks_on(page)
+  whole = marks[0].area
+  margin = (6 * whole.height).ceil_div(297)
+  printable = Area {
+    x: whole.x + margin,
+    y: whole.y + margin,
+    width: whole.width - 2 * margin,
+    height: whole.height - 2 * margin,
+  }
+
+  page.contains(a4)
+    and page.contains("viewBox=\"{whole.x} {whole.y} {whole.width} {whole.height}\"")
+    and marks[1..].all(mark => reader.is_inside(mark.area, printable))
 }
 
 test "it says so if the pages can't be saved" with scenarios {
