@@ -1,9 +1,7 @@
 # Notes
 
 ## Open questions
-- **What paper is it for?** Each page is one picture, as wide as A4 and at least as long. The defaults
-  print on one sheet of A4, but on two of US Letter. A longer page is divided by the browser, and the
-  rows aren't laid out to avoid the cut. The alternative is a file for each sheet of paper.
+None.
 
 ## Rules that must always hold
 1. Nobody can beat a printed par without leaving the display's range.
@@ -21,6 +19,8 @@
    because of its seed.
 10. However a save ends, a folder never holds pages of two different sheets, or a worksheet page
     without its own key page.
+11. Every target is on exactly one page of the worksheet and the same page of the key, whole and
+    inside the margins.
 
 ## Other rules
 - The obvious method is + and − alone, in the fewest presses that those allow, and "several presses"
@@ -41,6 +41,12 @@
   plain targets.
 - If the only operator in `--keys` is + or ×, the refusal says that this alone makes no puzzles.
 - A sheet prefers targets that differ in par, trick, opening and size, and lists them by rising par.
+- Rows keep their order and numbers. Each page takes as many as fit, and a row that doesn't fit goes
+  whole to the next page. The first page has room for eight rows of par 10 or less, and a later one
+  for eleven.
+- A later page has no keypad picture or rules. It has the name line or the answer key's heading, the
+  working keys, the display's range and the footer. When there are several pages, each says which
+  it is, as in "Page 2 of 3".
 - Each page has its seed at the foot, as its sheet number.
 - Saving removes the later pages of whatever sheet was in the folder before. Files with any other
   name are left alone, even worksheet-2.svg, key-page-1.svg or key-page-02.svg.

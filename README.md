@@ -18,7 +18,7 @@ The last one leaves 1, 2, 5, −, ×, ÷ and = working, and prints puzzles like 
 
 | Option | What it sets | Default |
 |-|-|-|
-| `--out FOLDER` | Where to save the two pages, replacing any that are there | nothing is saved |
+| `--out FOLDER` | Where to save the pages, replacing those of any sheet that's there | nothing is saved |
 | `--keys KEYS` | Up to six working keys, from the digits and `+ - x /`. The = always works | chosen by the seed |
 | `--digits N` | The display's width, from 2 to 4 | 3, for 0 to 999 |
 | `--count N` | How many targets to set | 8 |
@@ -26,8 +26,10 @@ The last one leaves 1, 2, 5, −, ×, ÷ and = working, and prints puzzles like 
 | `--seed N` | The same seed and options make the same sheet | a new one, which is printed |
 | `--no-hints` | Leaves hints such as "Division helps" off the worksheet | |
 
-Print the pages from a browser. The defaults fill a sheet of A4, and more targets or a par above 10
-can make the page longer. The exit code is 1 if there are too few puzzles, 2 for a wrong option, and
+Print the pages from a browser. Each file is one sheet of A4, and the defaults fit on one. More
+targets, or a par above 10, may go on to worksheet-page-2.svg and key-page-2.svg, and so on.
+
+The exit code is 1 if there are too few puzzles, 2 for a wrong option, and
 3 if the output can't be written (or 141 if a pipe's reader has gone). Without `--keys`, it tries
 every calculator before it gives up, which takes about half a minute with `--digits 4`.
 

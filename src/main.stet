@@ -13,7 +13,7 @@ type Par = Int where it >= 4, "has to be at least 4, since even 1 + 1 = takes fo
 
 // Makes puzzles about reaching numbers on a calculator with only a few working keys.
 data Options {
-  out: cli.File?,            // save worksheet.svg and key.svg in this folder
+  out: cli.File?,            // save worksheet.svg, key.svg and any later pages in this folder
   keys: Text?,               // the keys that work, such as 37+x/ (default: chosen by the seed)
   digits: DisplayWidth = 3,  // how many digits the display has
   count: Count = 8,          // how many targets to set

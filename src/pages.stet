@@ -1,6 +1,8 @@
-// The worksheet and its answer key. Both have the calculator at the top, and a row for each target.
+// The worksheet and its answer key, as a page for each sheet of paper. Both have the calculator at
+// the top of the first page, and a row for each target.
 import markup
 import ./keypad
+import ./layout { cell, cell_height, cells_left }
 import ./puzzles { Puzzle }
 import ./svg { Area }
 import ./wording
@@ -9,69 +11,93 @@ import ./worksheet { Worksheet }
 const left = 50
 const right = 790
 const rules_left = 330
-const first_row_top = 446
-const footer_height = 60
 const hairline = "#c5ccd2"
-
-// Each press gets a cell, and a long solution wraps onto more lines.
-const cells_left = 254
-const cells_per_line = 10
-const cell_width = 49
-const cell_height = 50
-const cell_gap = 5
-const line_height = 60
-const caption_height = 25
 
 // A page of the worksheet, and the page of the key that answers it.
 pub data Page { worksheet: Text, key: Text }
 
 pub fn draw(sheet: Worksheet) -> List<Page> {
-  [Page { worksheet: worksheet_page(sheet), key: key_page(sheet) }]
+  places = layout.place_rows(sheet.puzzles.map(puzzle => puzzle.par()))
+  page_count = if places.last() is some(last) { last.page + 1 } else { 1 }
+  List.filled_by(page_count, page => {
+    var blank = List<Html>(), solved = List<Html>()
+    for at, place in places {
+      if place.page != page { continue }
+      puzzle = sheet.puzzles[at]
+      asked = question(at + 1, puzzle)
+      blank.push(svg.place(0, place.top, asked + blank_cells(puzzle, sheet.request.has_hints)))
+      solved.push(svg.place(0, place.top, asked + solved_cells(puzzle)))
+    }
+
+    top = page_top(sheet, page, page_count)
+    Page {
+      worksheet: framed(
+        top + blank,
+        corner: "Name ________________________",
+        footer: "Sheet {sheet.request.seed}",
+      ),
+      key: framed(
+        top + solved,
+        corner: "Answer key, with the display under each press",
+        footer: "Sheet {sheet.request.seed}. To make it again: {wording.recipe(sheet)}",
+      ),
+    }
+  })
 }
 
-fn worksheet_page(sheet: Worksheet) -> Text {
-  rows = sheet.puzzles.map(puzzle => blank_cells(puzzle, sheet.request.has_hints))
-  page(
-    sheet,
-    corner: "Name ________________________",
-    footer: "Sheet {sheet.request.seed}",
-    rows: rows,
-  )
-}
-
-fn key_page(sheet: Worksheet) -> Text {
-  footer = "Sheet {sheet.request.seed}. To make it again: {wording.recipe(sheet)}"
-  rows = sheet.puzzles.map(solved_cells)
-  page(sheet, corner: "Answer key, with the display under each press", footer: footer, rows: rows)
-}
-
-fn page(sheet: Worksheet, corner: Str, footer: Str, rows: [List<Html>]) -> Text {
+fn framed(body: [Html], corner: Str, footer: Str) -> Text {
   var shapes: List<Html> = [
     svg.text(left, 80, "The Broken Calculator", 34, bold: true),
     svg.text(right, 80, corner, 16, anchor: :end),
-    svg.place(left, 108, keypad.picture(sheet.calculator, sheet.request.seed)),
-    svg.place(rules_left, 108, instructions(sheet)),
   ]
+  shapes.extend(body)
+  shapes.push(svg.text(left, svg.page_height - 42, footer, 11, svg.faint))
+  svg.document("The Broken Calculator", shapes)
+}
 
-  var top = first_row_top
-  for at, puzzle in sheet.puzzles {
-    shapes.push(svg.place(0, top, question(at + 1, puzzle) + rows[at]))
-    top += caption_height + line_height * puzzle.par().ceil_div(cells_per_line)
+// What comes between the title and the first row.
+fn page_top(sheet: Worksheet, page: Size, page_count: Size) -> List<Html> {
+  var shapes: List<Html> = if page == 0 {
+    [
+      svg.place(left, 108, keypad.picture(sheet.calculator, sheet.request.seed)),
+      svg.place(rules_left, 108, instructions(sheet)),
+    ]
+  } else {
+    [
+      svg.text(left, 138, "Working keys:", 18, bold: true),
+      svg.place(190, 112, working_keys(sheet, 0)),
+      svg.text(
+        right,
+        138,
+        "Display: 0 to {sheet.calculator.largest}",
+        18,
+        anchor: :end,
+        bold: true,
+      ),
+    ]
   }
 
-  height = max(top + footer_height, svg.a4_height)
-  shapes.push(svg.text(left, height - 42, footer, 11, svg.faint))
-  svg.document("The Broken Calculator", height, shapes)
+  if page_count > 1 {
+    shapes.push(
+      svg.text(right, 102, "Page {page + 1} of {page_count}", 13, svg.faint, anchor: :end)
+    )
+  }
+
+  shapes
+}
+
+fn working_keys(sheet: Worksheet, top: Int) -> List<Html> {
+  buttons = sheet.calculator.working_keys()
+  List.filled_by(buttons.size, at => {
+    keypad.working_key(Area { x: at * 54, y: top, width: 44, height: 40 }, buttons[at])
+  })
 }
 
 fn instructions(sheet: Worksheet) -> List<Html> {
   var shapes: List<Html> = [
     svg.text(0, 22, "Somebody dropped it! Only these keys still work:", 18, bold: true),
   ]
-  for at, button in sheet.calculator.working_keys() {
-    shapes.push(keypad.working_key(Area { x: at * 54, y: 40, width: 44, height: 40 }, button))
-  }
-
+  shapes.append(working_keys(sheet, 40))
   shapes.push(svg.text(0, 118, "Get each target onto the display.", 18, bold: true))
   lines: List<Text> = [
     "Par is the fewest presses possible. Can you match it?",
@@ -97,15 +123,6 @@ fn question(number: Int, puzzle: Puzzle) -> List<Html> {
     svg.box(par_badge, svg.ink, radius: 14),
     svg.label(par_badge, "par {puzzle.par()}", 14, svg.white),
   ]
-}
-
-fn cell(at: Int) -> Area {
-  Area {
-    x: cells_left + at % cells_per_line * (cell_width + cell_gap),
-    y: caption_height + at / cells_per_line * line_height,
-    width: cell_width,
-    height: cell_height,
-  }
 }
 
 fn caption(words: Str) -> Html { svg.text(cells_left, 18, words, 13, svg.faint) }

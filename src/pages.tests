@@ -1,5 +1,6 @@
 import ./calculator { Calculator, Digit, Operator }
 import ./helpers { with_keys }
+import ./layout { cell_width }
 import ./reader { Mark, boxes_in, is_inside, marks_on, overlap, words_in }
 import ./worksheet { Request }
 
@@ -11,6 +12,9 @@ fn sevens(has_hints: Bool = true) -> Worksheet {
     has_hints,
   })
 }
+
+fn worksheet_page(sheet: Worksheet) -> Text { draw(sheet)[0].worksheet }
+fn key_page(sheet: Worksheet) -> Text { draw(sheet)[0].key }
 
 // All the words on a page, with a bar after each piece.
 fn words_on(drawn: Str) -> Text {
@@ -44,10 +48,11 @@ test "cells stay inside the margin and never overlap" {
   expect next.x > here.x + here.width or next.y > here.y + here.height
 }
 
-test "eight targets fit on A4, and more make the page longer" {
+test "eight targets fit on A4, and a ninth starts another page" {
   count = each(8, 9)
   sheet = worksheet.for_calculator(with_keys("37+x/"), Request { seed: 1, count, max_par: 10 })
-  expect key_page(sheet).contains(`width="210mm" height="297mm"`) == (count == 8)
+  expect draw(sheet).size == count - 7
+  expect draw(sheet).all(page => page.key.contains(`width="210mm" height="297mm"`))
 }
 
 // A sheet with no targets can be made for any calculator, and still has the top of each page.
@@ -133,6 +138,13 @@ fn strips(marks: [Mark]) -> List<Area> {
   })
 }
 
+// A strip, and all that's on its page.
+data Row { marks: List<Mark>, area: Area }
+
+fn rows_on(pages: [Text]) -> List<Row> {
+  pages.map(marks_on).flat_map(marks => strips(marks).map(area => Row { marks, area }))
+}
+
 // The boxes of a strip that come after the par's badge, in the order that a pupil would read them.
 fn cells_in(marks: [Mark], strip: Area) -> List<Area> {
   boxes_in(marks, strip)[1..].sorted_by(box => (box.y, box.x))
@@ -140,28 +152,28 @@ fn cells_in(marks: [Mark], strip: Area) -> List<Area> {
 
 test "each row of the worksheet has its own target, par, hint and empty boxes" {
   for sheet in varied_sheets() {
-    marks = marks_on(worksheet_page(sheet))
-    rows = strips(marks)
+    rows = rows_on(draw(sheet).map(page => page.worksheet))
     expect rows.size == sheet.puzzles.size
     for at, puzzle in sheet.puzzles {
+      Row { marks, area } = rows[at]
       hint = "Hint: {puzzle.hint().words}"
-      expect words_in(marks, rows[at])
+      expect words_in(marks, area)
         == ["{at + 1}. Make", "{puzzle.target}", "par {puzzle.par()}", hint]
-      expect cells_in(marks, rows[at]).size == puzzle.par()
+      expect cells_in(marks, area).size == puzzle.par()
     }
   }
 }
 
 test "each row of the key reads in order, with the display under each press" {
   for sheet in varied_sheets() {
-    marks = marks_on(key_page(sheet))
-    rows = strips(marks)
+    rows = rows_on(draw(sheet).map(page => page.key))
     expect rows.size == sheet.puzzles.size
     for at, puzzle in sheet.puzzles {
-      expect words_in(marks, rows[at])[..4]
+      Row { marks, area } = rows[at]
+      expect words_in(marks, area)[..4]
         == ["{at + 1}. Make", "{puzzle.target}", "par {puzzle.par()}", wording.explanation(puzzle)]
 
-      screens = cells_in(marks.filter(mark => mark.fill is svg.ink | svg.screen_green), rows[at])
+      screens = cells_in(marks.filter(mark => mark.fill is svg.ink | svg.screen_green), area)
       expect screens.map(screen => words_in(marks, screen).join(" "))
         == puzzle.displays().map(shown => "{shown}")
       expect screens.map(
@@ -172,8 +184,8 @@ test "each row of the key reads in order, with the display under each press" {
 }
 
 test "no row runs into the calculator, the next row or the edge of the paper" {
-  for sheet in varied_sheets() {
-    marks = marks_on(each(worksheet_page(sheet), key_page(sheet)))
+  for drawn in varied_sheets().flat_map(draw).flat_map(page => [page.worksheet, page.key]) {
+    marks = marks_on(drawn)
     paper = marks[0].area
     expect marks.all(mark => is_inside(mark.area, paper))
 
@@ -200,4 +212,36 @@ test "the rules on the page are the ones that the pars depend on" {
       "Shortcuts such as × = and = = don't work.",
     )
   )
+}
+
+test "a later page has the name line or the key's heading, the keys, the range and the footer" {
+  sheet = worksheet.for_calculator(with_keys("37+x/"), Request { seed: 4, count: 20, max_par: 10 })
+  pages = draw(sheet)
+  (number, first_target) = each((2, 9), (3, 20))
+  (drawn, corner, footer) = each(
+    (pages[number - 1].worksheet, "Name ________________________", "Sheet 4"),
+    (
+      pages[number - 1].key,
+      "Answer key, with the display under each press",
+      "Sheet 4. To make it again: --keys 37+x/ --digits 3 --count 20 --max-par 10 --seed 4",
+    ),
+  )
+  expect words_on(drawn).starts_with(
+    "The Broken Calculator|{corner}|Working keys:|3|7|+|×|÷|=|Display: 0 to 999|Page {number} of 3|{first_target}. Make|"
+  )
+  expect words_on(drawn).contains("|{footer}|")
+  expect not drawn.contains("is broken")
+}
+
+test "each page says which it is, unless it's the only one" {
+  for sheet in varied_sheets() {
+    pages = draw(sheet)
+    for at, page in pages {
+      for drawn in [page.worksheet, page.key] {
+        said =
+          marks_on(drawn).filter_map(mark => mark.words).filter(words => words.contains("Page"))
+        expect said.join("|") == if pages.size == 1 { "" } else { "Page {at + 1} of {pages.size}" }
+      }
+    }
+  }
 }

@@ -7,7 +7,7 @@ pub const white = "#ffffff"
 pub const screen_green = "#dcebcf"
 
 const page_width = 840
-pub const a4_height = 1188
+pub const page_height = 1188
 
 pub data Area { x: Int, y: Int, width: Int, height: Int }
 
@@ -59,10 +59,10 @@ pub fn place(x: Int, y: Int, shapes: [Html], degrees: Int = 0) -> Html {
 // Names a group of shapes for screen readers.
 pub fn titled(title: Str, shapes: [Html]) -> Html { "<g><title>{title}</title>\n{shapes}</g>\n" }
 
-pub fn document(title: Str, height: Int, shapes: [Html]) -> Text {
-  paper = box(Area { x: 0, y: 0, width: page_width, height }, white, radius: 0)
+pub fn document(title: Str, shapes: [Html]) -> Text {
+  paper = box(Area { x: 0, y: 0, width: page_width, height: page_height }, white, radius: 0)
   page: Html = """
-    <svg xmlns="http://www.w3.org/2000/svg" width="{page_width / 4}mm" height="{height.ceil_div(4)}mm" viewBox="0 0 {page_width} {height}" font-family="Helvetica, Arial, sans-serif">
+    <svg xmlns="http://www.w3.org/2000/svg" width="{page_width / 4}mm" height="{page_height / 4}mm" viewBox="0 0 {page_width} {page_height}" font-family="Helvetica, Arial, sans-serif">
     <title>{title}</title>
     {paper}{shapes}</svg>
 

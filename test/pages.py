@@ -16,11 +16,29 @@ SVG = "{http://www.w3.org/2000/svg}"
 def read_page(path):
     """Returns the working keys, the display's largest number, and the words in each row."""
     page = ElementTree.parse(path)
-    keys = {title.text[0] for title in page.iter(SVG + "title") if title.text.endswith(" works")}
+    assert (page.getroot().get("width"), page.getroot().get("height")) == ("210mm", "297mm"), path
     words = "|".join(text.text for text in page.iter(SVG + "text"))
     header, *rows = re.split(r"\|\d+\. Make\|", words.split("|Sheet ")[0])
-    largest = int(re.search(r"from 0 to (\d+)", header)[1])
+    if later := re.search(r"\|Working keys:\|(.*)\|Display: 0 to (\d+)", header):
+        keys, largest = set(later[1].split("|")), int(later[2])
+    else:
+        keys = {title.text[0] for title in page.iter(SVG + "title") if title.text.endswith(" works")}
+        largest = int(re.search(r"from 0 to (\d+)", header)[1])
     return keys, largest, [row.split("|") for row in rows]
+
+
+def read_folder(folder):
+    """Returns the keys, the largest number, and the rows of the worksheet and of the key."""
+    keys, largest, _ = read_page(f"{folder}/worksheet.svg")
+    questions, answers = [], []
+    page_count = (len(os.listdir(folder)) + 1) // 2
+    for ending in [".svg"] + [f"-page-{number}.svg" for number in range(2, page_count + 1)]:
+        *asked_on, asked = read_page(f"{folder}/worksheet{ending}")
+        *answered_on, answered = read_page(f"{folder}/key{ending}")
+        assert asked_on == answered_on == [keys, largest] and len(asked) == len(answered), ending
+        questions += asked
+        answers += answered
+    return keys, largest, questions, answers
 
 
 def displays(presses):
@@ -82,9 +100,8 @@ def check_printed(printed, keys, largest, answers):
 def check(options, count):
     command = [os.environ["PROGRAM"], "--out", "pages", "--count", str(count), *options.split()]
     printed = subprocess.check_output(command, encoding="utf-8")
-    keys, largest, questions = read_page("pages/worksheet.svg")
-    *calculator, answers = read_page("pages/key.svg")
-    assert calculator == [keys, largest] and len(keys) <= 7, options
+    keys, largest, questions, answers = read_folder("pages")
+    assert len(keys) <= 7, options
     assert len(questions) == len(answers) == len({row[0] for row in questions}) == count, options
     check_printed(printed, keys, largest, answers)
     for question, (target, par, explanation, *cells) in zip(questions, answers):
@@ -109,3 +126,6 @@ check("--keys 37+-x/ --max-par 30 --seed 1", count=556)
 # The most numbers to type, and then very long routes, each with nearly all of its targets.
 check("--keys 56789- --digits 4 --max-par 1000 --seed 1", count=9000)
 check("--keys 9- --digits 4 --max-par 1000 --seed 1", count=1100)
+
+# The longest route that any calculator has.
+check("--keys 1+/ --digits 4 --max-par 200 --seed 1", count=3222)
