@@ -15,7 +15,8 @@ const first_page_top = 446
 const later_page_top = 170
 const rows_bottom = svg.page_height - 60
 
-// The longest solution that a page has room for.
+// The longest solution that a page has room for. No calculator has a puzzle that's longer, which
+// slow/every_calculator.stet checks.
 pub const most_presses = 150
 
 // Pages are counted from 0.
