@@ -267,6 +267,46 @@ test "whatever fails, a saved worksheet has its own key beside it" with scenario
   })
 }
 
+const three_pages = "--keys 37+-x/ --digits 2 -n 20 -s 1"
+const two_pages = "--keys 29+-x/ --digits 2 -n 9 -s 2"
+
+// The worksheet and the key of each of the first three pages.
+fn three_saved_pages(folder: Str) -> List<(Text?, Text?)> {
+  [".svg", "-page-2.svg", "-page-3.svg"].map(ending => {
+    (read_file("{folder}/worksheet{ending}"), read_file("{folder}/key{ending}"))
+  })
+}
+
+// Each page is the same as in the whole sheet, or is missing, or has just its key.
+fn is_part_of(part: [(Text?, Text?)], whole: [(Text?, Text?)]) -> Bool {
+  [0, 1, 2].all(at => [whole[at], (none, none), (none, whole[at].1)].has(part[at]))
+}
+
+test "whatever fails, the pages that are left are of one sheet, and have their keys"
+    with scenarios {
+  (old_sheet, new_sheet) = each((three_pages, two_pages), (two_pages, three_pages))
+  with_tool(() => {
+    expect run_command("{new_sheet} --out undisturbed").exit_code == 0
+    expect run_command("{old_sheet} --out week").exit_code == 0
+    before = three_saved_pages("week")
+    wanted = three_saved_pages("undisturbed")
+
+    outcome = simulate(() => run_command("{new_sheet} --out week"))
+    left = three_saved_pages("week")
+    expect is_part_of(left, before) or is_part_of(left, wanted)
+    if outcome.exit_code == 0 { expect left == wanted }
+
+    expect run_command("{new_sheet} --out week").exit_code == 0
+    expect three_saved_pages("week") == wanted
+  })
+}
+
+test "two runs with several pages each don't mix them" with scenarios {
+  with_tool(() => {
+    scenarios.check_concurrent("{three_pages} --out week", "{two_pages} --out week")
+  })
+}
+
 test "two runs that save to one folder don't mix their pages" with scenarios {
   with_tool(() => {
     scenarios.check_concurrent("{first_sheet} --out week", "{second_sheet} --out week")
