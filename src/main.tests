@@ -1,6 +1,7 @@
 // These tests run the real main on a simulated machine.
 import server/scenarios { CommandResult, main_host, read_file, run_command, write_file }
 import ./calculator { Calculator, Digit, Operator }
+import ./printouts
 import ./puzzles
 import ./reader
 import ./svg { Area }
@@ -143,6 +144,7 @@ test "--out saves both pages, and still prints the answers" with scenarios {
 }
 
 const a4 = `width="210mm" height="297mm"`
+const letter = `width="215.9mm" height="279.4mm"`
 
 // The lines such as "9. Make 598" on a saved page.
 fn targets_on(path: Str) -> List<Text> {
@@ -157,7 +159,8 @@ fn targets_on(path: Str) -> List<Text> {
 
 test "twelve targets take two sheets of A4, and the second starts with target 9" with scenarios {
   with_tool(() => {
-    expect run_command("--seed 3 --count 12 --out week").exit_code == 0
+    expect run_command("--seed 3 --count 12 --out week")
+      == CommandResult { stdout: printouts.twelve_targets }
     kind = each("worksheet", "key")
     expect targets_on("week/{kind}.svg").size == 8
     expect targets_on("week/{kind}-page-2.svg")
@@ -169,10 +172,42 @@ test "twelve targets take two sheets of A4, and the second starts with target 9"
 
 test "a row that needs two lines of boxes goes whole to the next page" with scenarios {
   with_tool(() => {
-    expect run_command("--keys 9- --count 9 --max-par 11 --seed 1 --out nines").exit_code == 0
+    expect run_command("--keys 9- --count 9 --max-par 11 --seed 1 --paper a4 --out nines")
+      == CommandResult { stdout: printouts.nines }
     kind = each("worksheet", "key")
     expect targets_on("nines/{kind}.svg").size == 7
     expect targets_on("nines/{kind}-page-2.svg") == ["8. Make 63", "9. Make 882"]
+  })
+}
+
+test "eight targets take one sheet of Letter, which replaces a longer sheet's pages"
+    with scenarios {
+  with_tool(() => {
+    write_file("week/worksheet-2.svg", "mine\n")
+    expect run_command("--seed 3 --count 12 --out week").exit_code == 0
+    expect run_command("--seed 3 --paper letter --out week")
+      == CommandResult { stdout: printouts.eight_on_letter }
+
+    kind = each("worksheet", "key")
+    expect read_file("week/{kind}.svg") is some(page) and page.contains(letter)
+    expect targets_on("week/{kind}.svg").size == 8
+    expect read_file("week/{kind}-page-2.svg") is none
+    expect read_file("week/worksheet-2.svg") == "mine\n"
+  })
+}
+
+test "the paper comes last in the options that make a sheet again" with scenarios {
+  with_tool(() => {
+    expect run_command("--paper letter --keys 7/ --digits 2 --count 2 --seed 1 --no-hints")
+      == CommandResult { stdout: printouts.sevens_on_letter }
+  })
+}
+
+test "any other paper is a wrong option" with scenarios {
+  with_tool(() => {
+    outcome = run_command("--paper {each("a3", "A4", "legal")} --seed 1")
+    expect outcome is CommandResult { exit_code: 2, stdout: "", .. }
+    expect outcome.stderr.contains("paper")
   })
 }
 
