@@ -60,12 +60,14 @@ test "whatever the options, the key's footer makes both pages and the answers ag
   has_keys: Bool,
   is_narrow: Bool,
   no_hints: Bool,
+  is_letter: Bool,
 ) with scenarios {
   var options = "-n {count} --max-par {max_par}"
   if seed is some(number) { options += " -s {number}" }
   if has_keys { options += " -k ÷7×3+" }
   if is_narrow { options += " --digits 2" }
   if no_hints { options += " --no-hints" }
+  if is_letter { options += " --paper letter" }
   with_tool(() => {
     first = run_command("{options} --out first")
     recipe = recipe_in(read_file("first/key.svg") else panic("not saved"))
@@ -217,10 +219,12 @@ test "every target is on one page of the worksheet and the same page of the key,
   count: ManyTargets,
   seed: Int,
   has_long_rows: Bool,
+  is_letter: Bool,
 ) with scenarios {
+  paper = if is_letter { "letter" } else { "a4" }
   keys = if has_long_rows { "9-" } else { "37+-x/ --digits 2" }
   with_tool(() => {
-    run = run_command("--keys {keys} --max-par 40 -n {count} -s {seed} --out week")
+    run = run_command("--keys {keys} --max-par 40 -n {count} -s {seed} --paper {paper} --out week")
     printed = run.stdout.lines().filter(line => line.contains(". Make "))
     expect printed.size == count
 
@@ -229,7 +233,7 @@ test "every target is on one page of the worksheet and the same page of the key,
       expect targets_on("week/key{ending}") == targets_on("week/worksheet{ending}")
       saved += targets_on("week/worksheet{ending}")
       for kind in ["worksheet", "key"] {
-        expect read_file("week/{kind}{ending}") is some(page) and fits_paper(page)
+        expect read_file("week/{kind}{ending}") is some(page) and fits_paper(page, is_letter)
       }
 
       number += 1
@@ -240,11 +244,23 @@ test "every target is on one page of the worksheet and the same page of the key,
   })
 }
 
+test "the paper changes nothing that's printed but the last option" (count: FewTargets, seed: Int)
+    with scenarios {
+  options = "--digits 2 -n {count} -s {seed}"
+  with_tool(() => {
+    usual = run_command(options)
+    expect run_command("{options} --paper a4") == usual
+    expect run_command("{options} --paper letter")
+      == CommandResult { stdout: "{usual.stdout.trim_end()} --paper letter\n" }
+  })
+}
+
 // The page is the paper's size, and has nothing but its background within 6 mm of an edge.
-fn fits_paper(page: Str) -> Bool {
+fn fits_paper(page: Str, is_letter: Bool) -> Bool {
   marks = reader.marks_on(page)
   whole = marks[0].area
-  margin = (6 * whole.height).ceil_div(297)
+  (size, width, height) = if is_letter { (letter, 2159, 2794) } else { (a4, 2100, 2970) }  // 0.1 mm
+  margin = (60 * whole.height).ceil_div(height)
   printable = Area {
     x: whole.x + margin,
     y: whole.y + margin,
@@ -252,7 +268,8 @@ fn fits_paper(page: Str) -> Bool {
     height: whole.height - 2 * margin,
   }
 
-  page.contains(a4)
+  page.contains(size)
+    and whole.width * height == whole.height * width
     and page.contains("viewBox=\"{whole.x} {whole.y} {whole.width} {whole.height}\"")
     and marks[1..].all(mark => reader.is_inside(mark.area, printable))
 }
