@@ -41,6 +41,10 @@ None.
   plain targets.
 - If the only operator in `--keys` is + or ×, the refusal says that this alone makes no puzzles.
 - A sheet prefers targets that differ in par, trick, opening and size, and lists them by rising par.
+- Every page is exactly 210 × 297 mm, or 215.9 × 279.4 mm with `--paper letter`, with nothing printed
+  within 6 mm of an edge. A Letter page is the A4 page at 94%, centered, so it has the same rows.
+- The paper never changes the calculator, targets or solutions. With Letter, "To make it again" ends
+  with `--paper letter`, after any `--no-hints`. With A4 it doesn't name the paper.
 - Rows keep their order and numbers. Each page takes as many as fit, and a row that doesn't fit goes
   whole to the next page. The first page has room for eight rows of par 10 or less, and a later one
   for eleven.

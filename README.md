@@ -25,8 +25,9 @@ The last one leaves 1, 2, 5, −, ×, ÷ and = working, and prints puzzles like 
 | `--max-par N` | The most presses that a target may need | 10 |
 | `--seed N` | The same seed and options make the same sheet | a new one, which is printed |
 | `--no-hints` | Leaves hints such as "Division helps" off the worksheet | |
+| `--paper PAPER` | The size of the pages: `a4` or `letter` | `a4` |
 
-Print the pages from a browser. Each file is one sheet of A4, and the defaults fit on one. More
+Print the pages from a browser. Each file is one sheet of paper, and the defaults fit on one. More
 targets, or a par above 10, may go on to worksheet-page-2.svg and key-page-2.svg, and so on.
 
 The exit code is 1 if there are too few puzzles, 2 for a wrong option, and

@@ -1,5 +1,5 @@
 // Decides where each target's row goes: on which page, and how far down it.
-import ./svg { Area }
+import ./svg { Area, Paper }
 
 // Each press gets a cell, and a long solution wraps onto more lines.
 pub const cells_left = 254
@@ -40,6 +40,21 @@ spec fn end_of(places: [Place], pars: [Size], count: Int) -> (Int, Int) {
   (places[count - 1].page, places[count - 1].top + row_height(pars[count - 1]))
 }
 
+// A box in the row that starts at `top` is at least 6 mm from each edge of the paper.
+spec fn is_printable(paper: Paper, top: Int, box: Area) -> Bool {
+  whole = paper.area()
+  tenths_of_mm_high = match paper {
+    :a4 => 2970
+    :letter => 2794
+  }
+
+  margin = (60 * whole.height).ceil_div(tenths_of_mm_high)
+  whole.x + margin <= box.x
+    and box.x + box.width <= whole.x + whole.width - margin
+    and whole.y + margin <= top + box.y
+    and top + box.y + box.height <= whole.y + whole.height - margin
+}
+
 pub fn place_rows(pars: [Size]) -> List<Place> {
   require every par in pars { par <= most_presses }
   claim result.size == pars.size
@@ -54,14 +69,10 @@ pub fn place_rows(pars: [Size]) -> List<Place> {
     }
   }
 
-  // No cell is cut off, or is within 6 mm of the edges of a sheet of A4.
+  // No cell is cut off or in the margin, on either paper.
   claim every at, place in result {
     every press in 0..pars[at] {
-      box = cell(press)
-      6 * 4 <= box.x
-        and box.x + box.width <= (210 - 6) * 4
-        and 6 * 4 <= place.top + box.y
-        and place.top + box.y + box.height <= (297 - 6) * 4
+      every paper: Paper { is_printable(paper, place.top, cell(press)) }
     }
   }
 

@@ -4,6 +4,7 @@ import ./calculator { Number }
 import ./notation
 import ./pages
 import ./saving
+import ./svg { Paper }
 import ./wording
 import ./worksheet { Request, Worksheet }
 
@@ -20,10 +21,15 @@ data Options {
   max_par: Par = 10,         // the most presses that a target may need
   seed: Int?,                // the same seed and options make the same sheet (default: a new one)
   no_hints: Bool,            // leave the hints off the worksheet
+  paper: Paper = :a4,        // the paper that the pages are for
 }
 
 Options is cli.Cli {
-  out as "-o --out FOLDER", keys as "-k --keys KEYS", count as "-n --count", seed as "-s --seed"
+  out as "-o --out FOLDER",
+  keys as "-k --keys KEYS",
+  count as "-n --count",
+  seed as "-s --seed",
+  paper as "--paper"
 }
 
 // With only + or only ×, no shortest route overshoots, divides or beats the obvious method.
@@ -39,6 +45,7 @@ fn make_sheet(options: Options, seed: Int) -> Worksheet {
         count: options.count,
         max_par: options.max_par,
         has_hints: not options.no_hints,
+        paper: options.paper,
       }
   }
 
@@ -48,6 +55,7 @@ fn make_sheet(options: Options, seed: Int) -> Worksheet {
     count: options.count,
     max_par: options.max_par,
     has_hints: not options.no_hints,
+    paper: options.paper,
   }
 
   keys = options.keys else return worksheet.for_random_calculator(largest, request)

@@ -4,7 +4,7 @@ import markup
 import ./keypad
 import ./layout { cell, cell_height, cells_left }
 import ./puzzles { Puzzle }
-import ./svg { Area }
+import ./svg { Area, Paper }
 import ./wording
 import ./worksheet { Worksheet }
 
@@ -32,11 +32,13 @@ pub fn draw(sheet: Worksheet) -> List<Page> {
     top = page_top(sheet, page, page_count)
     Page {
       worksheet: framed(
+        sheet.request.paper,
         top + blank,
         corner: "Name ________________________",
         footer: "Sheet {sheet.request.seed}",
       ),
       key: framed(
+        sheet.request.paper,
         top + solved,
         corner: "Answer key, with the display under each press",
         footer: "Sheet {sheet.request.seed}. To make it again: {wording.recipe(sheet)}",
@@ -45,14 +47,14 @@ pub fn draw(sheet: Worksheet) -> List<Page> {
   })
 }
 
-fn framed(body: [Html], corner: Str, footer: Str) -> Text {
+fn framed(paper: Paper, body: [Html], corner: Str, footer: Str) -> Text {
   var shapes: List<Html> = [
     svg.text(left, 80, "The Broken Calculator", 34, bold: true),
     svg.text(right, 80, corner, 16, anchor: :end),
   ]
   shapes.extend(body)
   shapes.push(svg.text(left, svg.page_height - 42, footer, 11, svg.faint))
-  svg.document("The Broken Calculator", shapes)
+  svg.document("The Broken Calculator", paper, shapes)
 }
 
 // What comes between the title and the first row.

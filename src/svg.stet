@@ -1,4 +1,4 @@
-// The few shapes that the pages are drawn with. A unit is a quarter of a millimeter.
+// The few shapes that the pages are drawn with. On A4, a unit is a quarter of a millimeter.
 import markup
 
 pub const ink = "#22303c"
@@ -8,6 +8,13 @@ pub const screen_green = "#dcebcf"
 
 const page_width = 840
 pub const page_height = 1188
+
+// A page is drawn the same way for either paper, and scaled to its height. Letter is shorter and
+// wider than A4, so there the page comes out at 94%, with some units to spare on each side.
+pub table Paper | width: Str | height: Str | spare_units: Int {
+  a4            | "210mm"    | "297mm"     | 0
+  letter        | "215.9mm"  | "279.4mm"   | 39
+}
 
 pub data Area { x: Int, y: Int, width: Int, height: Int }
 
@@ -59,12 +66,17 @@ pub fn place(x: Int, y: Int, shapes: [Html], degrees: Int = 0) -> Html {
 // Names a group of shapes for screen readers.
 pub fn titled(title: Str, shapes: [Html]) -> Html { "<g><title>{title}</title>\n{shapes}</g>\n" }
 
-pub fn document(title: Str, shapes: [Html]) -> Text {
-  paper = box(Area { x: 0, y: 0, width: page_width, height: page_height }, white, radius: 0)
+// The whole sheet of paper, in the page's units.
+pub fn Paper.area(self) -> Area {
+  Area { x: -@spare_units, y: 0, width: page_width + 2 * @spare_units, height: page_height }
+}
+
+pub fn document(title: Str, paper: Paper, shapes: [Html]) -> Text {
+  area = paper.area()
   page: Html = """
-    <svg xmlns="http://www.w3.org/2000/svg" width="{page_width / 4}mm" height="{page_height / 4}mm" viewBox="0 0 {page_width} {page_height}" font-family="Helvetica, Arial, sans-serif">
+    <svg xmlns="http://www.w3.org/2000/svg" width="{paper.width}" height="{paper.height}" viewBox="{area.x} {area.y} {area.width} {area.height}" font-family="Helvetica, Arial, sans-serif">
     <title>{title}</title>
-    {paper}{shapes}</svg>
+    {box(area, white, radius: 0)}{shapes}</svg>
 
     """
   page.xml()

@@ -10,7 +10,8 @@ pub fn recipe(sheet: Worksheet) -> Text {
   width = typing.digit_count(sheet.calculator.largest)
   request = sheet.request
   "--keys {keys} --digits {width} --count {request.count} --max-par {request.max_par} --seed {request.seed}"
-    + if request.has_hints { "" } else { " --no-hints" }
+    + (if request.has_hints { "" } else { " --no-hints" })
+    + (if request.paper is :a4 { "" } else { " --paper {request.paper.name}" })
 }
 
 fn describe(trick: Trick) -> Text {

@@ -3,6 +3,7 @@ import random
 import ./calculator { Calculator, Digit, Number, Operator }
 import ./ideas { puzzle_count }
 import ./puzzles { Puzzle }
+import ./svg { Paper }
 
 // How many calculators to break at random before going through them all.
 const attempts = 50
@@ -16,7 +17,7 @@ const operator_sets: List<List<Operator>> = [
   [:add, :subtract, :multiply, :divide],
 ]
 
-pub data Request { seed: Int, count: Int, max_par: Int, has_hints: Bool = true }
+pub data Request { seed: Int, count: Int, max_par: Int, has_hints: Bool = true, paper: Paper = :a4 }
 
 pub type Worksheet {
   pub readonly request: Request,

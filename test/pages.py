@@ -11,12 +11,13 @@ from xml.etree import ElementTree
 
 OPERATORS = {"+": operator.add, "−": operator.sub, "×": operator.mul, "÷": Fraction}
 SVG = "{http://www.w3.org/2000/svg}"
+PAPERS = {"a4": ("210mm", "297mm"), "letter": ("215.9mm", "279.4mm")}
 
 
-def read_page(path):
+def read_page(path, paper):
     """Returns the working keys, the display's largest number, and the words in each row."""
     page = ElementTree.parse(path)
-    assert (page.getroot().get("width"), page.getroot().get("height")) == ("210mm", "297mm"), path
+    assert (page.getroot().get("width"), page.getroot().get("height")) == PAPERS[paper], path
     words = "|".join(text.text for text in page.iter(SVG + "text"))
     header, *rows = re.split(r"\|\d+\. Make\|", words.split("|Sheet ")[0])
     if later := re.search(r"\|Working keys:\|(.*)\|Display: 0 to (\d+)", header):
@@ -27,14 +28,14 @@ def read_page(path):
     return keys, largest, [row.split("|") for row in rows]
 
 
-def read_folder(folder):
+def read_folder(folder, paper):
     """Returns the keys, the largest number, and the rows of the worksheet and of the key."""
-    keys, largest, _ = read_page(f"{folder}/worksheet.svg")
+    keys, largest, _ = read_page(f"{folder}/worksheet.svg", paper)
     questions, answers = [], []
     page_count = (len(os.listdir(folder)) + 1) // 2
     for ending in [".svg"] + [f"-page-{number}.svg" for number in range(2, page_count + 1)]:
-        *asked_on, asked = read_page(f"{folder}/worksheet{ending}")
-        *answered_on, answered = read_page(f"{folder}/key{ending}")
+        *asked_on, asked = read_page(f"{folder}/worksheet{ending}", paper)
+        *answered_on, answered = read_page(f"{folder}/key{ending}", paper)
         assert asked_on == answered_on == [keys, largest] and len(asked) == len(answered), ending
         questions += asked
         answers += answered
@@ -97,10 +98,11 @@ def check_printed(printed, keys, largest, answers):
         assert shown.split() == ["display", *cells[1::2]], title
 
 
-def check(options, count):
+def check(options, count, paper="a4"):
+    options += f" --paper {paper}"
     command = [os.environ["PROGRAM"], "--out", "pages", "--count", str(count), *options.split()]
     printed = subprocess.check_output(command, encoding="utf-8")
-    keys, largest, questions, answers = read_folder("pages")
+    keys, largest, questions, answers = read_folder("pages", paper)
     assert len(keys) <= 7, options
     assert len(questions) == len(answers) == len({row[0] for row in questions}) == count, options
     check_printed(printed, keys, largest, answers)
@@ -128,4 +130,5 @@ check("--keys 56789- --digits 4 --max-par 1000 --seed 1", count=9000)
 check("--keys 9- --digits 4 --max-par 1000 --seed 1", count=1100)
 
 # The longest route that any calculator has.
-check("--keys 1+/ --digits 4 --max-par 200 --seed 1", count=3222)
+for paper in PAPERS:
+    check("--keys 1+/ --digits 4 --max-par 200 --seed 1", count=3222, paper=paper)
