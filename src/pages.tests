@@ -245,3 +245,16 @@ test "each page says which it is, unless it's the only one" {
     }
   }
 }
+
+// At size 11, Chromium measures these footers as 731, 787 and 853 units. The margin is 766 away.
+test "a footer is made smaller if it would reach the margin, and only then" {
+  (seed, paper, size) = each(
+    (888_888_888_888_888, Paper.a4, 11),
+    (Int.min_value(), Paper.a4, 10),
+    (Int.min_value(), Paper.letter, 9),
+  )
+  request = Request { seed, count: 100, max_par: Int.max_value(), has_hints: false, paper }
+  drawn = key_page(worksheet.for_calculator(with_keys("37+-x/"), request))
+  expect drawn.lines()
+    .any(line => line.contains(">Sheet ") and line.contains("font-size=\"{size}\""))
+}
