@@ -51,7 +51,8 @@ None.
 - A later page has no keypad picture or rules. It has the name line or the answer key's heading, the
   working keys, the display's range and the footer. When there are several pages, each says which
   it is, as in "Page 2 of 3".
-- Each page has its seed at the foot, as its sheet number.
+- Each page has its seed at the foot, as its sheet number. A footer that would reach the margin is
+  set in smaller type.
 - Saving removes the later pages of whatever sheet was in the folder before. Files with any other
   name are left alone, even worksheet-2.svg, key-page-1.svg or key-page-02.svg.
 - If the new pages can't all be written out, all the old ones stay. If a save is cut short after

@@ -11,6 +11,7 @@ import ./worksheet { Worksheet }
 const left = 50
 const right = 790
 const rules_left = 330
+const footer_width = 766  // This reaches to 6 mm from the edge of A4.
 const hairline = "#c5ccd2"
 
 // A page of the worksheet, and the page of the key that answers it.
@@ -53,7 +54,8 @@ fn framed(paper: Paper, body: [Html], corner: Str, footer: Str) -> Text {
     svg.text(right, 80, corner, 16, anchor: :end),
   ]
   shapes.extend(body)
-  shapes.push(svg.text(left, svg.page_height - 42, footer, 11, svg.faint))
+  footer_size = min(11, svg.size_to_fit(footer, footer_width))
+  shapes.push(svg.text(left, svg.page_height - 42, footer, footer_size, svg.faint))
   svg.document("The Broken Calculator", paper, shapes)
 }
 
