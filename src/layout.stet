@@ -34,7 +34,7 @@ pub fn cell(at: Int) -> Area {
 
 fn row_height(par: Size) -> Int { caption_height + line_height * par.ceil_div(cells_per_line) }
 
-// Where the first `count` rows end.
+// The page that the first `count` rows end on, and how far down it.
 spec fn end_of(places: [Place], pars: [Size], count: Int) -> (Int, Int) {
   if count == 0 { return (0, first_page_top) }
   (places[count - 1].page, places[count - 1].top + row_height(pars[count - 1]))
@@ -76,7 +76,13 @@ pub fn place_rows(pars: [Size]) -> List<Place> {
     }
   }
 
-  // Rows keep their order, and none runs into another.
+  // Each row is tall enough for its cells. Rows keep their order, and none runs into another.
+  claim every par in pars {
+    every press in 0..par {
+      0 <= cell(press).y and cell(press).y + cell(press).height <= row_height(par)
+    }
+  }
+
   claim every at, place in result {
     every earlier in 0..at {
       result[earlier].page < place.page
