@@ -30,9 +30,9 @@ The last one leaves 1, 2, 5, −, ×, ÷ and = working, and prints puzzles like 
 Print the pages from a browser. Each file is one sheet of paper, and the defaults fit on one. More
 targets, or a par above 10, may go on to worksheet-page-2.svg and key-page-2.svg, and so on.
 
-The exit code is 1 if there are too few puzzles, 2 for a wrong option, and
-3 if the output can't be written (or 141 if a pipe's reader has gone). Without `--keys`, it tries
-every calculator before it gives up, which takes about half a minute with `--digits 4`.
+The exit code is 1 if there are too few puzzles, 2 for a wrong option, and 3 if the output can't be
+written (or 141 if a pipe's reader has gone). Without `--keys`, it tries every calculator before it
+gives up, which takes about half a minute with `--digits 4`.
 
 ## What's proved
 
@@ -62,6 +62,11 @@ Of each sheet:
   and none of them has more than the number found. NOTES.md says which those are.
 - Making it never runs forever.
 
+Of the places that are worked out for the rows, if no par is above 150:
+- Each row has one place, on one page, and they're in order. A row starts a new page only if it
+  doesn't fit under the one before, and eight rows of par 10 or less fit on the first page.
+- No row's boxes run into another row, and each box is at least 6 mm from the edges of either paper.
+
 The proofs begin once the options have been read, and stop before anything is put into words or
 drawn. They don't limit how long a sheet takes. Nor do they rule out a panic: indexes and sums that
 the compiler can't prove safe are checked at run time.
@@ -74,10 +79,16 @@ the compiler can't prove safe are checked at run time.
 - That a sheet's targets are varied, and that the options after "To make it again" make the same
   pages and answers.
 - Reading the options, including which keys `--keys` names, and the exit codes.
-- That a saved worksheet has its own key beside it. This is tried with a failing disk, a kill and a
-  power cut at each step of a save, and with two runs at once.
+- That a folder never has pages of two sheets, or a worksheet page without its key page, and that
+  other files are left alone. This is tried with a failing disk, a kill and a power cut at each step
+  of a save, and with two runs at once.
+- That no par is above 150, and that + or × alone makes no puzzles. slow/every_calculator.stet tries
+  every calculator, and the highest par is 103. Run it with `stet run`.
+- That the paper doesn't change the puzzles.
 - All that's printed or drawn. The tests read the pages back, and check the words of each hint and
   explanation, which keys look as if they work, the display's range, and that keys, boxes and rows
-  don't overlap. They know where a piece of text is placed, but not how wide a font makes it.
+  don't overlap. They check each page's size and margins, and that every target is on the same page
+  of the worksheet and the key. They know where a piece of text is placed, but not how wide a font
+  makes it, so slow/margins.py measures that in Chromium. The pages ask for Helvetica or Arial.
 - That the built program's pages and printed answers agree. test/pages.py replays every solution on
   its own calculator, and checks each hint and explanation against it.
