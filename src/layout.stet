@@ -32,7 +32,13 @@ pub fn cell(at: Int) -> Area {
   }
 }
 
-fn row_height(par: Size) -> Int { caption_height + line_height * par.ceil_div(cells_per_line) }
+fn row_height(par: Size) -> Int {
+  claim every press in 0..par {
+    0 <= cell(press).y and cell(press).y + cell(press).height <= result
+  }
+
+  caption_height + line_height * par.ceil_div(cells_per_line)
+}
 
 // The page that the first `count` rows end on, and how far down it.
 spec fn end_of(places: [Place], pars: [Size], count: Int) -> (Int, Int) {
@@ -76,13 +82,7 @@ pub fn place_rows(pars: [Size]) -> List<Place> {
     }
   }
 
-  // Each row is tall enough for its cells. Rows keep their order, and none runs into another.
-  claim every par in pars {
-    every press in 0..par {
-      0 <= cell(press).y and cell(press).y + cell(press).height <= row_height(par)
-    }
-  }
-
+  // Rows keep their order, and none runs into another.
   claim every at, place in result {
     every earlier in 0..at {
       result[earlier].page < place.page
