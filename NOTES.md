@@ -21,6 +21,10 @@ None.
     without its own key page.
 11. Every target is on exactly one page of the worksheet and the same page of the key, whole and
     inside the margins.
+12. An answer scores just when it leaves the target on the display with no error. It gets full points
+    just when no shorter answer exists, whichever route the key shows.
+13. A reported error is real, and is the answer's first.
+14. Marking uses exactly the sheet that the same options print, and changes no file.
 
 ## Other rules
 - The obvious method is + and − alone, in the fewest presses that those allow, and "several presses"
@@ -60,3 +64,15 @@ None.
 - A run that's killed can leave hidden drafts, such as .key.svg.draft. The next save removes them.
 - `--out` may be a link to a folder. But if an old page is a link, a folder or read-only, the save is
   refused and the old pages stay, even if that page would only have been removed.
+- With `--mark`, a wrong option is reported first, then a sheet that can't be made, and then a file
+  that can't be marked. Standard input is named as "standard input".
+- A file of answers that isn't UTF-8 counts as one that can't be read.
+- A refusal gives the line on which the faulty row starts. Empty lines count, and so do line breaks
+  inside quotes.
+- A space is any white space, as in `--keys`, even a tab, a no-break space or a line break inside
+  quotes. A cell with nothing else is empty. Outside a cell's quotes, only plain spaces and tabs are
+  allowed, and anything else is bad quoting, as is a quote in the middle of an unquoted cell.
+- Lines may end in CR alone, as on old Macs, if the first one does. Otherwise a lone CR is a space.
+- A reason gives numbers as the display would, with no leading zeros. A leading zero is still a press.
+- A tab or a line break in a name is printed as a space. Any other control character or direction
+  mark, in a name or as a key, is printed as �, so that a pupil can't forge or hide a line of marks.
