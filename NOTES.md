@@ -72,6 +72,7 @@ None.
 - A space is any white space, as in `--keys`, even a tab, a no-break space or a line break inside
   quotes. A cell with nothing else is empty. Outside a cell's quotes, only plain spaces and tabs are
   allowed, and anything else is bad quoting, as is a quote in the middle of an unquoted cell.
+- A name of nothing but zero-width characters counts as no name.
 - Lines may end in CR alone, as on old Macs, if the first one does. Otherwise a lone CR is a space.
 - A reason gives numbers as the display would, with no leading zeros. A leading zero is still a press.
 - A tab or a line break in a name is printed as a space. Any other control character or direction

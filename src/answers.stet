@@ -1,0 +1,60 @@
+// Reads a class's answers from CSV. Each row is a pupil's name, and then their answers in order.
+import csv
+import unicode
+
+// Each answer has a letter for each press.
+pub data Pupil { name: Text, answers: List<List<Char>> }
+
+// An answer that's missing from the end of the row is blank.
+pub fn Pupil.answer(self, at: Size) -> [Char] {
+  if at < @answers.size { @answers[at] } else { [] }
+}
+
+// A line is the one on which the row starts.
+pub type Problem =
+  | not_utf8
+  | no_pupils
+  | bad_quoting(line: Size)
+  | no_name(line: Size)
+  | extra_answer(line: Size)
+
+Problem is Shown {
+  fn text(self) -> LogLine {
+    match self {
+      :not_utf8 => "it isn't UTF-8. Save it as CSV UTF-8"
+      :no_pupils => "it has no pupils"
+      :bad_quoting(line) => "line {line} has a quote that's out of place or isn't closed"
+      :no_name(line) => "line {line} has no name"
+      :extra_answer(line) => "line {line} has an answer after the last target"
+    }
+  }
+}
+
+const leniency = csv.Leniency { trim_around_quotes: true, allow_lone_cr: true }
+
+pub fn read_class(file: [u8], target_count: Size) -> List<Pupil> {
+  text = file.utf8() else fail Problem.not_utf8
+  strict = csv.repair(text, ',', leniency)
+  var rows = csv.reader(strict, ','), pupils = List<Pupil>()
+
+  // The error's own line can be far below a quote that was left open, so the row's is used.
+  while (rows.next() catch _ { fail Problem.bad_quoting(rows.line) }) {
+    if read_pupil(rows.row, rows.line, target_count) is some(pupil) { pupils.push(pupil) }
+  }
+
+  if pupils.is_empty() { fail Problem.no_pupils }
+  pupils
+}
+
+// Returns none for a row that's wholly empty.
+fn read_pupil(cells: [Text], line: Size, target_count: Size) -> Pupil? {
+  last_filled = try cells.find_last_where(cell => not unicode.trim(cell).is_empty())
+  name = unicode.trim(cells[0])
+  if name.is_blank() { fail Problem.no_name(line) }
+  if last_filled > target_count { fail Problem.extra_answer(line) }
+  Pupil { name, answers: cells[1..last_filled + 1].map(cell => without_spaces(cell)) }
+}
+
+fn without_spaces(cell: Str) -> List<Char> {
+  cell.char_list().filter(letter => not letter.is_space())
+}

@@ -1,0 +1,74 @@
+// The pupils of a sheet with two targets, each as a name and two answers with bars between them.
+fn class_in(file: [u8]) -> List<Text> {
+  read_class(file, 2)
+    .map(pupil => "{pupil.name}|{spelled(pupil.answer(0))}|{spelled(pupil.answer(1))}")
+}
+
+fn spelled(answer: [Char]) -> Text { answer.map(letter => "{letter}").join("") }
+
+test "each row is a pupil, even if another has the same name" {
+  expect class_in("Sam,7/7=,77/7=\nSam,1,2") == ["Sam|7/7=|77/7=", "Sam|1|2"]
+}
+
+test "it reads what a spreadsheet saves" {
+  (mark, end) = (each("", "\u{feff}"), each("\n", "\r\n", "\r"))
+  expect class_in("{mark}\"Ng, \"\"Zoë\"\"\",\"7÷7=\",\"1,2\"{end}Lee,,7{end}")
+    == ["Ng, \"Zoë\"|7÷7=|1,2", "Lee||7"]
+}
+
+test "spaces around a cell or inside an answer are ignored" {
+  expect class_in(" Mary Ann\u{a0}, 7 /\t7\u{3000}= ,  \n") == ["Mary Ann|7/7=|"]
+  expect class_in("\u{feff} \" Ng, Zoë \" ,\t\"7/\r\n7=\" ,77\n") == ["Ng, Zoë|7/7=|77"]
+  expect class_in("Ada\nBen,7\r7\n") == ["Ada||", "Ben|77|"]
+}
+
+test "missing answers are blank, and empty rows and spare empty cells are ignored" {
+  expect class_in("\nAda\n,,,,\n \n\"\", \nBen,1,2,, ,\"\"\n\n") == ["Ada||", "Ben|1|2"]
+}
+
+test "a file with no pupils, or that isn't UTF-8, is refused" {
+  expect class_in(each("", "\u{feff}", "\r\n", ",,\n , \n")) fails :no_pupils
+  expect class_in(concat(["Ada,1\nZo", [0xeb], ",2\n"])) fails :not_utf8
+}
+
+test "a refusal gives the first faulty line, counting empty lines and those inside quotes" {
+  (row, problem) = each(
+    (" ,1", Problem.no_name(5)),
+    (" \u{feff}", Problem.no_name(5)),
+    ("Ben,1,2,3", Problem.extra_answer(5)),
+    ("Ben,,,,3", Problem.extra_answer(5)),
+    ("Ben,5\"5", Problem.bad_quoting(5)),
+    ("Ben,\"5\"5", Problem.bad_quoting(5)),
+    ("Ben,\"55", Problem.bad_quoting(5)),
+  )
+  later = each("", ",1", "Cy,1,2,3", "Cy,\"5\"", "Cy,5\"5")
+  file = ["Ada,\"1", "2\"", "", ",,", row, later].join(each("\n", "\r\n"))
+  _ = class_in(file) catch found {
+    expect found == problem
+    return
+  }
+
+  expect false
+}
+
+test "any cells that are written as CSV are read back, but for their spaces" (
+  rows: List<[Text; 3]>,
+) {
+  var file = csv.Writer.for_programs(','), expected = List<Text>()
+  for [name, first, second] in rows + [["", "", ""]] {
+    file.write_row(["<{name}>", first, second])
+    presses = "{first}|{second}".char_list().filter(letter => not letter.is_space())
+    expected.push("<{name}>|{spelled(presses)}")
+  }
+
+  expect class_in(file.take_text()) == expected
+}
+
+type Piece = Int where 0 <= it <= 7
+
+test "however a file is garbled, a pupil has a name and no answer too many" (pieces: List<Piece>) {
+  file = pieces.map(piece => ["Ada", "7", ",", "\"", " ", "\r", "\n", "\u{feff}"][piece]).join("")
+  pupils = read_class(file, 2) catch _ { return }
+  expect pupils.size > 0
+    and pupils.all(pupil => not pupil.name.is_blank() and pupil.answers.size <= 2)
+}
