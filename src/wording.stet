@@ -24,11 +24,13 @@ fn describe(trick: Trick) -> Text {
 
 pub fn explanation(puzzle: Puzzle) -> Text { puzzle.tricks.map(describe).join("; ") }
 
-pub fn answer_key(sheet: Worksheet) -> Text {
+pub fn heading(sheet: Worksheet) -> Text {
   keys = sheet.calculator.working_keys().map(button => button.label()).join(" ")
-  var text = "The Broken Calculator\n"
-  text += "Working keys: {keys}\nDisplay: 0 to {sheet.calculator.largest}\n"
+  "The Broken Calculator\nWorking keys: {keys}\nDisplay: 0 to {sheet.calculator.largest}\n"
+}
 
+pub fn answer_key(sheet: Worksheet) -> Text {
+  var text = heading(sheet)
   column = typing.digit_count(sheet.calculator.largest) + 2
   for at, puzzle in sheet.puzzles {
     presses = puzzle.solution.map(button => button.label().pad_start(column)).join("")
