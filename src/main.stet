@@ -1,8 +1,10 @@
 import cli
 import io
+import ./answers
 import ./calculator { Number }
 import ./notation
 import ./pages
+import ./results
 import ./saving
 import ./svg { Paper }
 import ./wording
@@ -22,14 +24,18 @@ data Options {
   seed: Int?,                // the same seed and options make the same sheet (default: a new one)
   no_hints: Bool,            // leave the hints off the worksheet
   paper: Paper = :a4,        // the paper that the pages are for
+  mark: cli.FileOrDash?,     // mark a class's answers to the sheet, from this CSV file
 }
+  where mark is none or seed is not none, "--mark needs the --seed of the sheet that was set",
+    mark is none or out is none, "--mark saves nothing, so it can't go with --out"
 
 Options is cli.Cli {
   out as "-o --out FOLDER",
   keys as "-k --keys KEYS",
   count as "-n --count",
   seed as "-s --seed",
-  paper as "--paper"
+  paper as "--paper",
+  mark as "--mark FILE"
 }
 
 // With only + or only ×, no shortest route overshoots, divides or beats the obvious method.
@@ -71,6 +77,28 @@ fn deliver(sheet: Worksheet, out: cli.File?) {
   io.with_stdout(print => print(wording.answer_key(sheet)))
 }
 
+// Nothing is printed until the whole file has been read, so a refused file gets no marks.
+fn mark_class(sheet: Worksheet, file: cli.FileOrDash) -> u8 {
+  claim never uses files except [files.read]
+
+  pupils = {
+    contents = io.reader_or_stdin(file.path()).read_all()
+    answers.read_class(contents, sheet.puzzles.size)
+  } catch e {
+    name: LogLine = if file.file() is none { "standard input" } else { "{file}" }
+    return match e {
+      io.Error(unread) => io.report(4, "broken-calculator: {unread}")
+      answers.Problem(problem) => io.report(4, "broken-calculator: {name}: {problem}")
+    }
+  }
+
+  io.with_stdout(print => results.report(sheet, pupils, print)) catch e {
+    return io.report(3, "broken-calculator: {e}")
+  }
+
+  0
+}
+
 fn main() -> u8 {
   options = cli.read<Options>("broken-calculator") catch e { return cli.report(e) }
   sheet = make_sheet(options, options.seed else Random.below(1_000_000)) catch e {
@@ -87,6 +115,7 @@ fn main() -> u8 {
     }
   }
 
+  if options.mark is some(file) { return mark_class(sheet, file) }
   deliver(sheet, options.out) catch e { return io.report(3, "broken-calculator: {e}") }
 
   0

@@ -364,3 +364,135 @@ test "two runs that save to one folder don't mix their pages" with scenarios {
     scenarios.check_concurrent("{first_sheet} --out week", "{second_sheet} --out week")
   })
 }
+
+test "--mark prints each pupil's marks and then the class's" with scenarios {
+  with_tool(() => {
+    write_file(
+      "class.csv",
+      """
+        Ada,55x5=,112/2=,,121-1-2=,552/2/2=,122x5-12=,225/5x22=,5-2x251-2=
+        Ben,11x5x5=,55+1=,21-5x5,125-7=,555x2/2=,2-5=,5/2=,1111
+        Cy,55x5x,112/2==,(21-5)x5=,121-2=-1=,552/2/2=x2=
+
+        """,
+    )
+    expect run_command("--keys 125-x/ --digits 3 --count 8 --max-par 10 --seed 3 --mark class.csv")
+      == CommandResult { stdout: printouts.three_pupils }
+  })
+}
+
+test "--mark - reads a spreadsheet's CSV, and hints and paper change no mark" with scenarios {
+  input = "\u{feff}\"Ng, Zoë\", 7 ÷ 7 = ,7=77/7=,,\r\n,,,,\r\n\r\n Sam ,\"77/77=\",/7\r\n"
+    + "Sam,7//7=,77/7/7=\r\nLee\r\n"
+  looks = each("--no-hints --paper letter", "")
+  with_tool(() => {
+    expect run_command(
+      "--keys 7/ --digits 2 --count 2 --max-par 10 --seed 1 {looks} --mark -",
+      input,
+    ) == CommandResult { stdout: printouts.spreadsheet_marks }
+  })
+}
+
+test "zeros, other spellings and presses after = are marked by the calculator's rules"
+    with scenarios {
+  with_tool(() => {
+    write_file(
+      "class.csv",
+      """
+        Dee,5/0=,055X5=,5*5-5+0=,5×5×5=5,5x5+55=,500+500-,5.5,505-50-50-0=
+        Eve,5-5/5=,5x55=275,5x5−5=,5x5x5x5x5=,5x=,0/0=,=,5050
+
+        """,
+    )
+    expect run_command("--keys 05+-x/ --seed 1 --mark class.csv")
+      == CommandResult { stdout: printouts.odd_presses }
+  })
+}
+
+test "a sheet of two pages, on a calculator that the seed chose, is marked in order"
+    with scenarios {
+  with_tool(() => {
+    write_file("class.csv", "Ada,5-2=,52/2=,,,,,,,,,15x12-1-2=,251x2-1/2=\n")
+    expect run_command("--seed 3 --count 12 --mark class.csv")
+      == CommandResult { stdout: printouts.twelve_marked }
+  })
+}
+
+test "a faulty file is refused by name, with no marks" with scenarios {
+  (contents, problem) = each(
+    ("Ada,7/7=,77/7=\n\nBen,7/7=,,77/7=\n,7/7=\n", "line 3 has an answer after the last target"),
+    ("Ada,7/7=\n,7/7=\nBen,\"7\n", "line 2 has no name"),
+    ("Ada,7/7=\nBen,\"7\n,7/7=\n", "line 2 has a quote that's out of place or isn't closed"),
+    (",,\n", "it has no pupils"),
+  )
+  (file, name) = each(("class.csv", "class.csv"), ("-", "standard input"))
+  with_tool(() => {
+    write_file("class.csv", contents)
+    expect run_command("--keys 7/ --digits 2 --count 2 --seed 1 --mark {file}", input: contents)
+      == CommandResult { exit_code: 4, stderr: "broken-calculator: {name}: {problem}\n" }
+  })
+}
+
+test "a file that can't be read is refused by name" with scenarios {
+  file = each("missing.csv", "classes", "classes/latin.csv")
+  with_tool(() => {
+    write_file("classes/latin.csv", concat(["Zo", [0xeb], ",55x5=\n"]))
+    outcome = run_command("--seed 3 --mark {file}")
+    expect outcome is CommandResult { exit_code: 4, stdout: "", .. }
+    expect outcome.stderr.contains(file)
+  })
+}
+
+test "--mark without --seed, or with --out, is a wrong option" with scenarios {
+  (options, blamed) = each(("--keys 125-x/", "--seed"), ("--seed 3 --out week", "--out"))
+  with_tool(() => {
+    write_file("class.csv", "Ada,55x5=\n")
+    outcome = run_command("{options} --mark class.csv")
+    expect outcome is CommandResult { exit_code: 2, stdout: "", .. }
+    expect outcome.stderr.contains(blamed)
+    expect read_file("week/key.svg") is none
+  })
+}
+
+test "a sheet that can't be made is refused in the same way with --mark" with scenarios {
+  options = each("--keys 7/ --seed 1", "--keys 37x --seed 1", "--keys 3% --seed 1")
+  with_tool(() => {
+    expect run_command("{options} --mark missing.csv") == run_command(options)
+  })
+}
+
+test "whatever the options, the answer key's own solutions get full marks" (
+  count: FewTargets,
+  max_par: RoomyPar,
+  seed: Int,
+  has_keys: Bool,
+  uses_recipe: Bool,
+) with scenarios {
+  options = "--digits 2 -n {count} --max-par {max_par} -s {seed}"
+    + if has_keys { " -k ÷7×3+" } else { "" }
+  with_tool(() => {
+    key = run_command(options).stdout
+    solutions = key.lines().filter_map(line => line.strip_prefix("   press")).join(",")
+    again = if uses_recipe { recipe_in(key) } else { options[..] }
+    marks = run_command("{again} --mark -", input: "Key,{solutions}").stdout.lines()
+    expect marks[..4] == key.lines()[..4]
+    expect marks[4] == "Key: {2 * count} of {2 * count}"
+  })
+}
+
+test "whatever fails, a class gets all of its marks or a failure, and its file is unchanged"
+    with scenarios {
+  contents = "Ada,7/7=,77/7=\nBen,7/77=\n"
+  command = "--keys 7/ --digits 2 --count 2 --seed 1 --mark class.csv"
+  with_tool(() => {
+    write_file("class.csv", contents)
+    wanted = run_command(command)
+    outcome = simulate(() => run_command(command))
+    if outcome.exit_code == 0 { expect outcome == wanted }
+    if outcome.exit_code == 4 {
+      expect outcome.stdout == "" and outcome.stderr.contains("class.csv")
+    }
+
+    expect read_file("class.csv") == contents
+  })
+}
