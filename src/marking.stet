@@ -95,6 +95,7 @@ spec fn Slip.is_true(self, calculator: Calculator, state: State, button: Button)
 pub fn mark(puzzle: Puzzle, answer: [Char]) -> Verdict {
   spec calculator = puzzle.calculator
   claim (points(result) > 0) == reaches_target(puzzle, answer)
+  claim points(result) <= 2
   claim (points(result) == 2)
     == (reaches_target(puzzle, answer) and every presses: List<Button> {
       if calculator.shows(presses, puzzle.target) { presses.size >= answer.size }
