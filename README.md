@@ -2,7 +2,7 @@
 
 Makes arithmetic puzzles: reach each target on a calculator with only a few working keys, in as few
 presses as possible. It prints the answers, and can save an SVG worksheet that pictures the damaged
-keypad, with an answer key that shows the display after every press.
+keypad, with an answer key that shows the display after every press. It also marks a class's answers.
 
     stet build                                    # writes tmp/main
     tmp/main --out tmp/monday                     # saves worksheet.svg and key.svg there
@@ -26,13 +26,55 @@ The last one leaves 1, 2, 5, −, ×, ÷ and = working, and prints puzzles like 
 | `--seed N` | The same seed and options make the same sheet | a new one, which is printed |
 | `--no-hints` | Leaves hints such as "Division helps" off the worksheet | |
 | `--paper PAPER` | The size of the pages: `a4` or `letter` | `a4` |
+| `--mark FILE` | Marks the answers in this CSV file, or in standard input for `-` | the key is printed |
 
 Print the pages from a browser. Each file is one sheet of paper, and the defaults fit on one. More
 targets, or a par above 10, may go on to worksheet-page-2.svg and key-page-2.svg, and so on.
 
-The exit code is 1 if there are too few puzzles, 2 for a wrong option, and 3 if the output can't be
-written (or 141 if a pipe's reader has gone). Without `--keys`, it tries every calculator before it
-gives up, which takes about half a minute with `--digits 4`.
+The exit code is 1 if there are too few puzzles, 2 for a wrong option, 3 if the output can't be
+written (or 141 if a pipe's reader has gone), and 4 if a file of answers is refused. Without
+`--keys`, it tries every calculator before it gives up, which takes about half a minute with
+`--digits 4`.
+
+## Marking a sheet
+
+Put the answers in a spreadsheet with no heading, and save it as CSV in UTF-8. Each row is a pupil's
+name, and then their answers in the sheet's order, spelled as for `--keys`. Spaces are ignored.
+
+    Ada,7/7=,7=77/7=
+    Ben,,7/77=
+
+Then add `--mark` to the options that made the sheet, which the key gives after "To make it again".
+They have to include `--seed`, and can't include `--out`.
+
+    tmp/main --keys 7/ --digits 2 --count 2 --max-par 10 --seed 1 --mark class.csv
+
+After the key's three heading lines, that prints:
+
+    Ada: 3 of 4
+    1. 1: par
+    2. 11: 2 over par
+
+    Ben: 0 of 4
+    1. 1: blank
+    2. 11: press 5: 7 ÷ 77 is a fraction
+
+    Class of 2
+    1. 1: 1 par, 0 over, 0 wrong, 1 blank
+    2. 11: 0 par, 1 over, 1 wrong, 0 blank
+
+Only the display after an answer's last press counts, so it may end with an operator in place of =.
+
+| Verdict | When | Points |
+|-|-|-|
+| `par` | It shows the target in par presses, by any route | 2 |
+| `2 over par` | It shows the target in that many more | 1 |
+| `shows 55` | It shows another number, which counts as wrong | 0 |
+| `press 4: 7 is broken` | That press is its first error, which counts as wrong | 0 |
+| `blank` | There's no answer | 0 |
+
+A file is refused, with no marks, if it can't be read or has no pupils. So is one with bad quoting, a
+row with no name or an answer after the last target, and the message then gives the first such line.
 
 ## What's proved
 
@@ -67,9 +109,17 @@ Of the places that are worked out for the rows, if no par is above 150:
   doesn't fit under the one before, and eight rows of par 10 or less fit on the first page.
 - No row's boxes run into another row, and each box is at least 6 mm from the edges of either paper.
 
-The proofs begin once the options have been read, and stop before anything is put into words or
-drawn. They don't limit how long a sheet takes. Nor do they rule out a panic: indexes and sums that
-the compiler can't prove safe are checked at run time.
+Of each answer, once it has been read from the file:
+- It scores just when it leaves the target on the display with no error. It gets two points just when
+  no shorter answer does that, and never more.
+- It's blank just when it has no presses. The number that it's said to show is on the display, and
+  the number of presses over par is right.
+- An error is reported just when there is one, and at the first press that makes one. The reason is
+  the first that applies, and has the calculator's own numbers.
+
+The proofs begin once the options and the answers have been read, and stop before anything is put
+into words or drawn. They don't limit how long a sheet takes. Nor do they rule out a panic: indexes
+and sums that the compiler can't prove safe are checked at run time.
 
 ## What's only tested
 
@@ -92,3 +142,9 @@ the compiler can't prove safe are checked at run time.
   makes it, so slow/margins.py measures that in Chromium. The pages ask for Helvetica or Arial.
 - That the built program's pages and printed answers agree. test/pages.py replays every solution on
   its own calculator, and checks each hint and explanation against it.
+- Reading a file of answers, including which key each character stands for, and which line a refusal
+  gives.
+- That marking uses the sheet that the same options print, and changes no file. The compiler checks
+  that the code that reads, marks and prints the answers can't write to one.
+- Matching answers to targets, each pupil's total, the class's counts and the words of each verdict.
+  test/marks.py marks over 100,000 made-up answers on its own calculator, and compares every line.
