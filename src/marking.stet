@@ -42,8 +42,6 @@ proof fn one_more_press(calculator: Calculator, answer: [Char], at: Int) {
     some(button) => calculator.press(state_left(calculator, answer[..at]), button)
     none => :error
   }
-
-  prove answer[..at + 1] == answer[..at] + [answer[at]]
 }
 
 proof fn error_stays(calculator: Calculator, answer: [Char], count: Int) {
@@ -54,10 +52,7 @@ proof fn error_stays(calculator: Calculator, answer: [Char], count: Int) {
 
   decreases answer.size - count
 
-  if count < answer.size {
-    one_more_press(calculator, answer, count)
-    error_stays(calculator, answer, count + 1)
-  }
+  if count < answer.size { error_stays(calculator, answer, count + 1) }
 }
 
 spec fn is_in_range(calculator: Calculator, state: State) -> Bool {
