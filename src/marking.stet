@@ -24,6 +24,8 @@ pub table points(verdict: Verdict) -> Size {
   :shows(_) or :error(_, _) or :blank => 0
 }
 
+claim every verdict: Verdict { points(verdict) <= 2 }
+
 spec fn presses_in(answer: [Char]) -> [Button] { answer.filter_map(notation.read_button) }
 
 // The state that an answer leaves a cleared calculator in.
@@ -90,7 +92,6 @@ spec fn Slip.is_true(self, calculator: Calculator, state: State, button: Button)
 pub fn mark(puzzle: Puzzle, answer: [Char]) -> Verdict {
   spec calculator = puzzle.calculator
   claim (points(result) > 0) == reaches_target(puzzle, answer)
-  claim points(result) <= 2
   claim (points(result) == 2)
     == (reaches_target(puzzle, answer) and every presses: List<Button> {
       if calculator.shows(presses, puzzle.target) { presses.size >= answer.size }
