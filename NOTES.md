@@ -15,8 +15,8 @@ None.
    after every press. Each hint and explanation is true, the key's route takes the hint, and no row
    runs into another.
 8. A sheet's targets are all different.
-9. A calculator is refused only if it really has too few puzzles, and a request is never refused
-   because of its seed.
+9. A calculator is refused only if it really has too few puzzles, or `--target` isn't one of them. A
+   request is never refused because of its seed.
 10. However a save ends, a folder never holds pages of two different sheets, or a worksheet page
     without its own key page.
 11. Every target is on exactly one page of the worksheet and the same page of the key, whole and
@@ -25,6 +25,8 @@ None.
     just when no shorter answer exists, whichever route the key shows.
 13. A reported error is real, and is the answer's first.
 14. Marking uses exactly the sheet that the same options print, and changes no file.
+15. A sheet that's made with `--target` has that number on it, with its true par.
+16. The options after "To make it again" make the same sheet, and mark it.
 
 ## Other rules
 - The obvious method is + and − alone, in the fewest presses that those allow, and "several presses"
@@ -41,10 +43,19 @@ None.
 - A hint is about dividing if every shortest route divides, or else about overshooting if they all
   overshoot, or else about multiplying if the key's route multiplies, or else about dividing.
 - A random calculator keeps two or three digits and three operators, or two digits and all four. If
-  it has too few puzzles, another is tried, until all 705 have been. A sheet is never padded with
-  plain targets.
-- If the only operator in `--keys` is + or ×, the refusal says that this alone makes no puzzles.
+  it has too few puzzles, or can't set `--target`, another is tried, until all 705 have been. A sheet
+  is never padded with plain targets.
+- If the only operator in `--keys` is + or ×, the refusal says that this alone makes no puzzles. With
+  `--target`, that's given as the reason why it can't be set.
 - A sheet prefers targets that differ in par, trick, opening and size, and lists them by rising par.
+- `--target` is picked first, so the rest are chosen to differ from it too. They can change even if
+  the sheet would have had that number anyway.
+- Rules 5 and 6 hold for `--target` too, so a number that can be typed or takes no idea can't be set.
+  With `--keys`, a refusal blames `--max-par` only if raising it would let them set the number.
+- "Can't set" comes before any other reason for exit code 1. Without `--keys`, it means that none of
+  the 705 calculators can set the number. If some can but have too few puzzles, the number found is
+  the most that one of those has, counting `--target`.
+- "To make it again" gives `--target` straight after the seed.
 - Every page is exactly 210 × 297 mm, or 215.9 × 279.4 mm with `--paper letter`, with nothing printed
   within 6 mm of an edge. A Letter page is the A4 page at 94%, centered, so it has the same rows.
 - The paper never changes the calculator, targets or solutions. With Letter, "To make it again" ends
