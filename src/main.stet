@@ -22,12 +22,15 @@ data Options {
   count: Count = 8,          // how many targets to set
   max_par: Par = 10,         // the most presses that a target may need
   seed: Int?,                // the same seed and options make the same sheet (default: a new one)
+  target: Int?,              // put this number on the sheet, as one of the targets
   no_hints: Bool,            // leave the hints off the worksheet
   paper: Paper = :a4,        // the paper that the pages are for
   mark: cli.FileOrDash?,     // mark a class's answers to the sheet, from this CSV file
 }
   where mark is none or seed is not none, "--mark needs the --seed of the sheet that was set",
-    mark is none or out is none, "--mark saves nothing, so it can't go with --out"
+    mark is none or out is none, "--mark saves nothing, so it can't go with --out",
+    if target is some(number) { 1 <= number < 10.pow(digits) },
+    "--target has to be from 1 to the largest number that the display can show"
 
 Options is cli.Cli {
   out as "-o --out FOLDER",
@@ -50,6 +53,7 @@ fn make_sheet(options: Options, seed: Int) -> Worksheet {
         seed,
         count: options.count,
         max_par: options.max_par,
+        target: options.target,
         has_hints: not options.no_hints,
         paper: options.paper,
       }
@@ -60,13 +64,14 @@ fn make_sheet(options: Options, seed: Int) -> Worksheet {
     seed,
     count: options.count,
     max_par: options.max_par,
+    target: options.target,
     has_hints: not options.no_hints,
     paper: options.paper,
   }
 
   keys = options.keys else return worksheet.for_random_calculator(largest, request)
   calculator = notation.read_calculator(keys, largest)
-  worksheet.for_calculator(calculator, request) catch few {
+  worksheet.for_calculator(calculator, request) catch worksheet.TooFewPuzzles(few) {
     if calculator.operators is [:add] | [:multiply] { fail LoneOperator {} }
     fail few
   }
@@ -104,6 +109,7 @@ fn main() -> u8 {
   sheet = make_sheet(options, options.seed else Random.below(1_000_000)) catch e {
     return match e {
       notation.KeysProblem(problem) => cli.report(cli.invalid("broken-calculator", problem.message))
+      worksheet.CannotSet(refused) => io.report(1, "broken-calculator: can't set {refused.target}")
       LoneOperator(_) => io.report(
         1,
         "broken-calculator: + or × alone makes no puzzles. Try --keys with another operator too",

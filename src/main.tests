@@ -365,6 +365,116 @@ test "two runs that save to one folder don't mix their pages" with scenarios {
   })
 }
 
+test "--target puts that number on the sheet, in its place" with scenarios {
+  (options, printed) = each(
+    ("--keys 125-x/ --count 1 --seed 3 --target 180", printouts.chosen_180),
+    ("--seed 7 --count 1 --target 100", printouts.chosen_100),
+    (
+      "--target 9 --keys 8+/ --digits 2 --count 4 --max-par 6 --seed 5 --paper letter --no-hints",
+      printouts.chosen_9,
+    ),
+  )
+  with_tool(() => {
+    expect run_command(options) == CommandResult { stdout: printed }
+  })
+}
+
+test "a chosen target's row is like any other, in the answers and on the pages" with scenarios {
+  options = "--keys 8+/ --digits 2 --count 4 --max-par 6 --seed 5"  // That's all of its puzzles.
+  target = each(1, 2, 9, 11)
+  with_tool(() => {
+    usual = run_command("{options} --out usual")
+    expect run_command("{options} --target {target} --out chosen")
+      == CommandResult { stdout: "{usual.stdout.trim_end()} --target {target}\n" }
+
+    (worksheet_page, some(key_page)) = saved_pages("usual") else panic("not saved")
+    expect saved_pages("chosen")
+      == (worksheet_page, key_page.replace("--seed 5<", "--seed 5 --target {target}<"))
+  })
+}
+
+test "a target that isn't from 1 to the display's largest is a wrong option" with scenarios {
+  wrong =
+    each("0", "-1", "1.5", "ten", "1000", "100 --digits 2", "10000 --digits 4", "9".repeat(30)[..])
+  with_tool(() => {
+    outcome = run_command("--seed 1 --target {wrong}")
+    expect outcome is CommandResult { exit_code: 2, stdout: "", .. }
+    expect outcome.stderr.contains("--target")
+  })
+}
+
+test "the display's largest number can be a target" with scenarios {
+  (digits, target) = each((2, 99), (3, 999), (4, 9999))
+  with_tool(() => {
+    expect run_command("--keys 13+x --digits {digits} -n 1 --target {target}").stdout
+      .contains("\n1. Make {target}, ")
+  })
+}
+
+test "a target that can't be set is refused before all else, and the old pages stay"
+    with scenarios {
+  (options, target) = each(
+    ("--keys 24+-x --seed 1", 365),
+    ("--keys 125-x/ --max-par 9 --count 900 --seed 3", 751),
+    ("--keys 37x --seed 1", 21),
+    ("--digits 2 --max-par 4 --count 50 --seed 1", 97),
+  )
+  with_tool(() => {
+    expect run_command("{first_sheet} --out week").exit_code == 0
+    before = saved_pages("week")
+    outcome = run_command("{options} --target {target} --out week")
+    expect outcome is CommandResult { exit_code: 1, stdout: "", .. }
+    expect outcome.stderr.contains("can't set {target}")
+    expect saved_pages("week") == before
+    expect run_command("{options} --target {target} --mark missing.csv") == outcome
+  })
+}
+
+test "a chosen target counts among those found" with scenarios {
+  options = "--keys 7/ --digits 2 --count 3 --seed 1"
+  with_tool(() => {
+    outcome = run_command("{options} --target 11")
+    expect outcome is CommandResult { exit_code: 1, stdout: "", .. }
+    expect outcome.stderr.contains("found only 2 of the 3")
+    expect outcome == run_command(options)
+  })
+}
+
+test "--mark marks a sheet with a chosen target" with scenarios {
+  with_tool(() => {
+    write_file("class.csv", "Ada,12x15=\nBen,5-2x12x5=\nCy,18x10=\n")
+    expect run_command(
+      "--keys 125-x/ --digits 3 --count 1 --max-par 10 --seed 3 --target 180 --mark class.csv"
+    ) == CommandResult { stdout: printouts.marked_180 }
+  })
+}
+
+type NarrowTarget = Int where 1 <= it <= 99
+
+test "whatever the target, the key's footer makes the same sheet again, and marks it" (
+  target: NarrowTarget,
+  count: FewTargets,
+  seed: Int?,
+  is_plain_letter: Bool,
+) with scenarios {
+  var options = "--digits 2 -n {count} --target {target}"
+  if seed is some(number) { options += " -s {number}" }
+  if is_plain_letter { options += " --no-hints --paper letter" }
+  with_tool(() => {
+    first = run_command("{options} --out first")
+    expect first.stdout.contains(". Make {target}, ")
+
+    recipe = recipe_in(read_file("first/key.svg") else panic("not saved"))
+    expect recipe == recipe_in(first.stdout)
+    expect run_command("{recipe} --out again") == first
+    expect saved_pages("again") == saved_pages("first")
+
+    solutions = first.stdout.lines().filter_map(line => line.strip_prefix("   press")).join(",")
+    marks = run_command("{recipe} --mark -", input: "Key,{solutions}").stdout
+    expect marks.contains("\nKey: {2 * count} of {2 * count}\n")
+  })
+}
+
 test "--mark prints each pupil's marks and then the class's" with scenarios {
   with_tool(() => {
     write_file(

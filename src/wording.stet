@@ -10,6 +10,7 @@ pub fn recipe(sheet: Worksheet) -> Text {
   width = typing.digit_count(sheet.calculator.largest)
   request = sheet.request
   "--keys {keys} --digits {width} --count {request.count} --max-par {request.max_par} --seed {request.seed}"
+    + (if request.target is some(target) { " --target {target}" } else { "" })
     + (if request.has_hints { "" } else { " --no-hints" })
     + (if request.paper is :a4 { "" } else { " --paper {request.paper.name}" })
 }

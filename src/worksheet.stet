@@ -17,7 +17,14 @@ const operator_sets: List<List<Operator>> = [
   [:add, :subtract, :multiply, :divide],
 ]
 
-pub data Request { seed: Int, count: Int, max_par: Int, has_hints: Bool = true, paper: Paper = :a4 }
+pub data Request {
+  seed: Int,
+  count: Int,
+  max_par: Int,
+  target: Int? = none,  // The teacher's own choice, which is one of the `count`.
+  has_hints: Bool = true,
+  paper: Paper = :a4,
+} where target is none or count >= 1
 
 pub type Worksheet {
   pub readonly request: Request,
@@ -29,30 +36,57 @@ pub type Worksheet {
     puzzle.calculator == @calculator and puzzle.solution.size <= @request.max_par
   }
   claim @puzzles.all_distinct(puzzle => puzzle.target)
+  claim if @request.target is some(target) {
+    any puzzle in @puzzles { puzzle.target == target }
+  }
   claim every at in 1..@puzzles.size {
     @puzzles[at - 1].solution.size <= @puzzles[at].solution.size
   }
 
 pub data TooFewPuzzles { found: Size }
+pub data CannotSet { target: Int }
+
+// The teacher's target, if there is one, is a puzzle on this calculator.
+spec fn can_set(calculator: Calculator, request: Request) -> Bool {
+  if request.target is some(target) {
+    0 < target <= calculator.largest and ideas.is_puzzle(calculator, target, request.max_par)
+  }
+}
+
+// A calculator's puzzles are of no use unless the teacher's target is among them.
+spec fn usable_count(calculator: Calculator, request: Request) -> Int {
+  if can_set(calculator, request) { puzzle_count(calculator, request.max_par) } else { 0 }
+}
 
 pub fn for_calculator(calculator: Calculator, request: Request) -> Worksheet {
   claim if succeeds {
     result.request == request and result.calculator == calculator
   }
 
-  claim fails == (puzzle_count(calculator, request.max_par) < request.count)
-  claim if fails TooFewPuzzles(few) { few.found == puzzle_count(calculator, request.max_par) }
+  claim fails == (usable_count(calculator, request) < request.count)
+  claim (fails CannotSet) == not can_set(calculator, request)
+  claim if fails CannotSet(refused) { request.target == refused.target }
+  claim if fails TooFewPuzzles(few) {
+    few.found == puzzle_count(calculator, request.max_par)
+      and (request.target is none or few.found > 0)
+  }
 
   found = puzzles.find_all(calculator)
   var pool = found.filter(puzzle => puzzle.par() <= request.max_par)
   prove pool.size == found.count(puzzle => puzzle.solution.size <= request.max_par)
   prove pool.size == puzzle_count(calculator, request.max_par)
+  if request.target is some(target) and not pool.any(puzzle => puzzle.target == target) {
+    fail CannotSet { target }
+  }
+
   if pool.size < request.count { fail TooFewPuzzles { found: pool.size } }
 
   // This has its own stream, so that naming the keys that a seed chose gives the same targets.
   var rng = random.stream(request.seed, 1)
   rng.shuffle(edit pool)
-  chosen = choose_varied(pool, request.count).sorted_by(puzzle => (puzzle.par(), puzzle.target))
+  first = pool.find_where(puzzle => request.target == puzzle.target)
+  chosen =
+    choose_varied(pool, request.count, first).sorted_by(puzzle => (puzzle.par(), puzzle.target))
   Worksheet { request, calculator, puzzles: chosen }
 }
 
@@ -77,20 +111,23 @@ pub fn for_random_calculator(largest: Number, request: Request) -> Worksheet {
       and result.calculator.is_mostly_broken()
   }
 
-  claim fails
-    == every calculator in tried { puzzle_count(calculator, request.max_par) < request.count }
-
+  claim fails == every calculator in tried { usable_count(calculator, request) < request.count }
+  claim (fails CannotSet) == every calculator in tried { not can_set(calculator, request) }
   claim if fails TooFewPuzzles(few) {
-    (any calculator in tried { puzzle_count(calculator, request.max_par) == few.found })
-      and every calculator in tried { puzzle_count(calculator, request.max_par) <= few.found }
+    (any calculator in tried { usable_count(calculator, request) == few.found })
+      and every calculator in tried { usable_count(calculator, request) <= few.found }
   }
 
   // A refusal is never down to an unlucky seed.
   claim if fails TooFewPuzzles(few) {
     few.found < request.count and every calculator: Calculator {
-      if can_be_chosen(calculator, largest) {
-        puzzle_count(calculator, request.max_par) <= few.found
-      }
+      if can_be_chosen(calculator, largest) { usable_count(calculator, request) <= few.found }
+    }
+  }
+
+  claim if fails CannotSet(refused) {
+    request.target == refused.target and every calculator: Calculator {
+      if can_be_chosen(calculator, largest) { not can_set(calculator, request) }
     }
   }
 
@@ -98,22 +135,25 @@ pub fn for_random_calculator(largest: Number, request: Request) -> Worksheet {
   for at, calculator in calculators_to_try(largest, request.seed) {
     // Those so far all had too few, and `most_found` is the best of them.
     invariant every earlier in tried[..at] {
-      puzzle_count(earlier, request.max_par) <= most_found
-        and puzzle_count(earlier, request.max_par) < request.count
+      usable_count(earlier, request) <= most_found
+        and usable_count(earlier, request) < request.count
+        and if request.target is not none and can_set(earlier, request) { most_found > 0 }
     }
 
     invariant if at == 0 {
       most_found == 0
     } else {
-      any earlier in tried[..at] { puzzle_count(earlier, request.max_par) == most_found }
+      any earlier in tried[..at] { usable_count(earlier, request) == most_found }
     }
 
     return for_calculator(calculator, request) catch e {
-      most_found = max(most_found, e.found)
+      if e is TooFewPuzzles(few) { most_found = max(most_found, few.found) }
       continue
     }
   }
 
+  // Any calculator that could set the target would have found at least that one.
+  if request.target is some(target) and most_found == 0 { fail CannotSet { target } }
   fail TooFewPuzzles { found: most_found }
 }
 
@@ -211,12 +251,15 @@ fn break_keys(edit rng: random.Rng, largest: Number) -> Calculator {
   Calculator { digits: digits.sorted(), operators, largest }
 }
 
-// Repeatedly takes the puzzle that's least like those already taken.
-fn choose_varied(pool: [Puzzle], count: Size) -> List<Puzzle> {
+// Repeatedly takes the puzzle that's least like those already taken. It starts with the one at
+// `first`, if that's given.
+fn choose_varied(pool: [Puzzle], count: Size, first: Size?) -> List<Puzzle> {
   require count <= pool.size
+  proved require if first is some(at) { at < pool.size and count > 0 }
   proved require pool.all_distinct(puzzle => puzzle.target)
   claim result.size == count and every puzzle in result { pool.has(puzzle) }
   claim result.all_distinct(puzzle => puzzle.target)
+  claim if first is some(at) { result[0] == pool[at] }
 
   var chosen = List<Puzzle>()
   var candidates = List.filled_by(pool.size, at => Candidate { at, penalty: dullness(pool[at]) })
@@ -227,8 +270,12 @@ fn choose_varied(pool: [Puzzle], count: Size) -> List<Puzzle> {
         and every puzzle in chosen { puzzle.target != pool[candidate.at].target }
     }
 
-    best =
+    best = if chosen.is_empty() and first is some(at) {
+      at
+    } else {
       candidates.find_min_by(candidate => candidate.penalty) else panic("the pool is big enough")
+    }
+
     puzzle = pool[candidates.remove(best).at]
     for edit candidate in candidates { candidate.penalty += likeness(puzzle, pool[candidate.at]) }
     chosen.push(puzzle)

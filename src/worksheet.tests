@@ -46,3 +46,65 @@ test "a seed draws 50 calculators, with two or three digits and three or four op
 
 // Four sets of three operators go with 45 pairs and 120 triples of digits, and all four with pairs.
 expect Set.of(every_calculator(99)).size == 4 * (45 + 120) + 45
+
+fn targets(sheet: Worksheet) -> List<Int> { sheet.puzzles.map(puzzle => Int(puzzle.target)) }
+
+test "any of a calculator's puzzles can be chosen, and no other number can" {
+  keys = with_keys(each("37+-x/", "05+x", "9-"), 99)
+  found = puzzles.find_all(keys).filter(puzzle => puzzle.par() <= 8)
+  for target in -1..=100 {
+    request = Request { seed: target, count: 2, max_par: 8, target }
+    if found.first_where(puzzle => puzzle.target == target) is some(puzzle) {
+      sheet = for_calculator(keys, request)
+      expect sheet.puzzles.has(puzzle) and Set.of(targets(sheet)).size == 2
+      expect sheet.puzzles.map(row => (row.par(), row.target)).is_sorted()
+    } else {
+      expect for_calculator(keys, request) fails CannotSet { .. }
+    }
+  }
+}
+
+test "the rest differ from the chosen target, just as if the program had picked it first" (
+  seed: Int,
+) {
+  keys = with_keys("37+-x/", 99)
+  first_pick = targets(for_calculator(keys, Request { ..usual(seed), count: 1 }))[0]
+  expect for_calculator(keys, Request { ..usual(seed), target: first_pick }).puzzles
+    == for_calculator(keys, usual(seed)).puzzles
+}
+
+test "a sheet with a chosen target still mixes its tricks and its pars" {
+  request = Request { ..usual(each(0..5)), target: each(4, 111, 259) }
+  sheet = for_calculator(with_keys("37+-x/"), request)
+  expect Set.of(sheet.puzzles.map(puzzle => puzzle.hint())).size == 3
+  expect Set.of(sheet.puzzles.map(puzzle => puzzle.par())).size >= 4
+}
+
+type NarrowTarget = Int where 1 <= it <= 99
+
+test "a seed keeps its calculator just when that can set the target" (
+  seed: Int,
+  target: NarrowTarget,
+) {
+  usual_keys = for_random_calculator(99, usual(seed)).calculator
+  is_puzzle =
+    puzzles.find_all(usual_keys).any(puzzle => puzzle.target == target and puzzle.par() <= 10)
+  request = Request { ..usual(seed), target }
+  sheet = for_random_calculator(99, request)
+  expect targets(sheet).has(target)
+  expect (sheet.calculator == usual_keys) == is_puzzle
+  expect for_calculator(sheet.calculator, request) == sheet
+}
+
+test "a refusal counts only the calculators that can set the target" {
+  request = Request { seed: each(1, 2), count: 9, max_par: 4, target: 72 }
+  pools =
+    every_calculator(99).map(keys => puzzles.find_all(keys).filter(puzzle => puzzle.par() <= 4))
+  usable = pools.filter(pool => pool.any(puzzle => puzzle.target == 72))
+  most = usable.map(pool => pool.size).max() else panic("8 × 9 is a puzzle")
+  expect most < 9 and pools.any(pool => pool.size >= 9)
+  expect for_random_calculator(99, request) fails TooFewPuzzles(few) and few.found == most
+
+  // Four presses only join two digits, and 97 is a prime.
+  expect for_random_calculator(99, Request { ..request, target: 97 }) fails CannotSet { target: 97 }
+}
