@@ -430,6 +430,33 @@ test "a target that can't be set is refused before all else, and the old pages s
   })
 }
 
+test "it says why a target can't be set" with scenarios {
+  (options, reason) = each(
+    ("-k 125-x/ --target 12", "12: it can simply be typed. Try other --keys"),
+    ("-k 24+-x --target 365", "365: these keys can't reach it. Try other --keys"),
+    (
+      "-k 3+x --target 9",
+      "9: it takes no idea, since it needn't overshoot or divide, and doesn't beat a route of + and − by several presses. Try other --keys",
+    ),
+    (
+      "-k 125-x/ --max-par 9 --target 751",
+      "751: its par is 10. Try other --keys or a higher --max-par",
+    ),
+    (
+      "-k 37x --target 21",
+      "21: + or × alone makes no puzzles. Try --keys with another operator too",
+    ),
+    (
+      "--digits 2 --max-par 4 --target 97",
+      "97: it isn't a puzzle within par 4 on any calculator that a seed can choose. Try --keys or a higher --max-par",
+    ),
+  )
+  with_tool(() => {
+    expect run_command(options)
+      == CommandResult { exit_code: 1, stderr: "broken-calculator: can't set {reason}\n" }
+  })
+}
+
 test "a chosen target counts among those found" with scenarios {
   options = "--keys 7/ --digits 2 --count 3 --seed 1"
   with_tool(() => {

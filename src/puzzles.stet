@@ -155,6 +155,17 @@ type Searches {
   claim @undivided.calculator == @calculator and @undivided.allowed == [:add, :subtract, :multiply]
   claim @obvious.calculator == @calculator and @obvious.allowed == [:add, :subtract]
 
+fn Searches.new(calculator: Calculator) -> Searches {
+  claim result.calculator == calculator
+
+  Searches {
+    calculator,
+    shortest: routes.explore(calculator),
+    undivided: restricted.explore(calculator, [:add, :subtract, :multiply]),
+    obvious: restricted.explore(calculator, [:add, :subtract]),
+  }
+}
+
 fn Searches.tricks(self, target: Number, route: Route) -> List<Trick> {
   proved require 0 < target <= @calculator.largest and not is_typable(@calculator, target)
   proved require is_best(@calculator, route.presses, target)
@@ -200,13 +211,7 @@ pub fn find_all(calculator: Calculator) -> List<Puzzle> {
       == ideas.puzzle_count(calculator, max_par)
   }
 
-  searches = Searches {
-    calculator,
-    shortest: routes.explore(calculator),
-    undivided: restricted.explore(calculator, [:add, :subtract, :multiply]),
-    obvious: restricted.explore(calculator, [:add, :subtract]),
-  }
-
+  searches = Searches(calculator)
   var puzzles = List<Puzzle>()
   for target in 1..calculator.largest + 1 {
     invariant every puzzle in puzzles { puzzle.target < target }
@@ -221,4 +226,41 @@ pub fn find_all(calculator: Calculator) -> List<Puzzle> {
   }
 
   puzzles
+}
+
+// What keeps a number off a sheet.
+pub type Obstacle = typable | out_of_reach | no_idea | par_too_high(par: Size)
+
+pub Obstacle is Shown {
+  fn text(self) -> LogLine {
+    match self {
+      :typable => "it can simply be typed. Try other --keys"
+      :out_of_reach => "these keys can't reach it. Try other --keys"
+      :no_idea => "it takes no idea, since it needn't overshoot or divide, and doesn't beat a route of + and − by several presses. Try other --keys"
+      :par_too_high(par) => "its par is {par}. Try other --keys or a higher --max-par"
+    }
+  }
+}
+
+// The par is blamed last, since allowing more presses only helps if nothing else is in the way.
+pub fn obstacle(calculator: Calculator, target: Number, max_par: Int) -> Obstacle? {
+  require 0 < target <= calculator.largest
+  claim match result {
+    none => ideas.is_puzzle(calculator, target, max_par)
+    some(:typable) => ideas.can_be_typed(calculator, target)
+    some(:out_of_reach) => every presses: List<Button> { not calculator.shows(presses, target) }
+    some(:no_idea) => any par: Size {
+      ideas.is_par(calculator, target, par) and not ideas.takes_an_idea(calculator, target, par)
+    }
+    some(:par_too_high(par)) => par > max_par
+      and ideas.is_par(calculator, target, par)
+      and ideas.is_puzzle(calculator, target, par)
+  }
+
+  proof typing.typable_means_typed(calculator, target)
+  if typing.can_type(calculator, target) { return :typable }
+  searches = Searches(calculator)
+  route = searches.shortest.solve(target) else return :out_of_reach
+  if searches.tricks(target, route).is_empty() { return :no_idea }
+  if route.presses.size > max_par { :par_too_high(route.presses.size) } else { none }
 }

@@ -80,3 +80,22 @@ test "they match on wider displays" {
   )
   expect_same_as_model(with_keys(keys, largest))
 }
+
+test "each obstacle is recognized, and the par is blamed only if it's the only one" {
+  expect obstacle(with_keys("37+x/"), 73, max_par: 10) == :typable
+  expect obstacle(with_keys("24+-x"), 365, max_par: 10) == :out_of_reach
+  expect obstacle(with_keys("3+x"), 9, max_par: each(3, 10)) == :no_idea
+  expect obstacle(with_keys("7+/"), 111, max_par: 5) == :par_too_high(6)
+  expect obstacle(with_keys("7+/"), 111, max_par: 6) is none
+}
+
+test "a number has an obstacle just when it isn't among the puzzles" (
+  digits: [Digit; 2],
+  operators: [Operator; 3],
+) {
+  keys = Calculator { digits, operators, largest: 99 }
+  found = find_all(keys).filter(puzzle => puzzle.par() <= 7).map(puzzle => puzzle.target)
+  for target in 1..=keys.largest {
+    expect (obstacle(keys, target, max_par: 7) is none) == found.has(target)
+  }
+}
