@@ -47,9 +47,10 @@ def measure(pages, folder):
 # The usual sheet, the longest rows, and then footers of every length up to the longest.
 requests = ["--seed 3 --count 12", "--keys 1+/ --digits 4 --max-par 200 --count 3222 --seed 1"]
 for length in range(1, 19):
-    for keys in ("7+-x/", "37+-x/ --no-hints"):
+    for keys in ("7+-x/", "37+-x/ --no-hints", "37+-x/ --no-hints --target 111"):
         requests.append(f"--keys {keys} --max-par {2**63 - 1} --seed {'8' * length}")
 requests.append(f"--keys 5678+- --digits 4 -n 1000 --max-par {2**63 - 1} --seed {-2**63} --no-hints")
+requests.append(f"{requests[-1]} --target 5524")
 
 with tempfile.TemporaryDirectory() as scratch:
     pages = [

@@ -111,6 +111,7 @@ def check(options, class_size):
 for digits in (2, 3, 4):
     for seed in range(5):
         check(f"--digits {digits} --seed {seed}", class_size=100)
+    check(f"--digits {digits} --seed 7 --target {10 ** (digits - 1)}", class_size=100)
 
 # A very large class, and then a sheet with the longest route that any calculator has.
 check("--keys 05+-x/ --seed 1", class_size=10_000)

@@ -105,6 +105,7 @@ def check(options, count, paper="a4"):
     keys, largest, questions, answers = read_folder("pages", paper)
     assert len(keys) <= 7, options
     assert len(questions) == len(answers) == len({row[0] for row in questions}) == count, options
+    assert set(re.findall(r"--target (\d+)", options)) <= {row[0] for row in questions}, options
     check_printed(printed, keys, largest, answers)
     for question, (target, par, explanation, *cells) in zip(questions, answers):
         where = f"{options}: target {target}"
@@ -121,6 +122,7 @@ def check(options, count, paper="a4"):
 for digits in (2, 3, 4):
     for seed in range(10):
         check(f"--digits {digits} --seed {seed}", count=8)
+        check(f"--digits {digits} --seed {seed} --target {10 ** (digits - 1)}", count=8)
 
 # Every target, including one whose saving comes from ÷ in the key, though × would do as well.
 check("--keys 37+-x/ --max-par 30 --seed 1", count=556)
@@ -128,6 +130,7 @@ check("--keys 37+-x/ --max-par 30 --seed 1", count=556)
 # The most numbers to type, and then very long routes, each with nearly all of its targets.
 check("--keys 56789- --digits 4 --max-par 1000 --seed 1", count=9000)
 check("--keys 9- --digits 4 --max-par 1000 --seed 1", count=1100)
+check("--keys 56789- --digits 4 --max-par 1000 --seed 1 --target 1234", count=9000)
 
 # The longest route that any calculator has.
 for paper in PAPERS:
