@@ -204,11 +204,21 @@ fn Searches.puzzle(self, target: Number) -> Puzzle? {
 
 // Returns every puzzle that this calculator has, in order of target.
 pub fn find_all(calculator: Calculator) -> List<Puzzle> {
-  claim every puzzle in result { puzzle.calculator == calculator }
+  claim every puzzle in result {
+    puzzle.calculator == calculator and puzzle.target <= calculator.largest
+  }
+
   claim result.all_distinct(puzzle => puzzle.target)
   claim every max_par: Int {
     result.count(puzzle => puzzle.solution.size <= max_par)
       == ideas.puzzle_count(calculator, max_par)
+  }
+
+  claim every target in 1..=calculator.largest {
+    every max_par: Int {
+      ideas.is_puzzle(calculator, target, max_par)
+        == any puzzle in result { puzzle.target == target and puzzle.solution.size <= max_par }
+    }
   }
 
   searches = Searches(calculator)
@@ -220,6 +230,13 @@ pub fn find_all(calculator: Calculator) -> List<Puzzle> {
     invariant every max_par: Int {
       puzzles.count(puzzle => puzzle.solution.size <= max_par)
         == range_list(1, target).count(done => ideas.is_puzzle(calculator, done, max_par))
+    }
+
+    invariant every done in 1..target {
+      every max_par: Int {
+        ideas.is_puzzle(calculator, done, max_par)
+          == any puzzle in puzzles { puzzle.target == done and puzzle.solution.size <= max_par }
+      }
     }
 
     if searches.puzzle(target) is some(puzzle) { puzzles.push(puzzle) }

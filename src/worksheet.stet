@@ -79,6 +79,7 @@ pub fn for_calculator(calculator: Calculator, request: Request) -> Worksheet {
     fail CannotSet { target }
   }
 
+  prove can_set(calculator, request)
   if pool.size < request.count { fail TooFewPuzzles { found: pool.size } }
 
   // This has its own stream, so that naming the keys that a seed chose gives the same targets.
@@ -109,6 +110,15 @@ pub fn for_random_calculator(largest: Number, request: Request) -> Worksheet {
     result.request == request
       and result.calculator.largest == largest
       and result.calculator.is_mostly_broken()
+  }
+
+  // It's the first one that the sheet can be made on.
+  claim if succeeds {
+    any at, calculator in tried {
+      calculator == result.calculator
+        and usable_count(calculator, request) >= request.count
+        and every earlier in tried[..at] { usable_count(earlier, request) < request.count }
+    }
   }
 
   claim fails == every calculator in tried { usable_count(calculator, request) < request.count }
@@ -155,6 +165,17 @@ pub fn for_random_calculator(largest: Number, request: Request) -> Worksheet {
   // Any calculator that could set the target would have found at least that one.
   if request.target is some(target) and most_found == 0 { fail CannotSet { target } }
   fail TooFewPuzzles { found: most_found }
+}
+
+// Choosing a target only changes a seed's calculator if the number can't be set on that one.
+pub proof fn calculator_is_kept(largest: Number, request: Request) {
+  spec usual = Request { ..request, target: none }
+  claim if calculators_to_try(largest, request.seed) returns _
+      and for_random_calculator(largest, usual) returns sheet
+      and can_set(sheet.calculator, request)
+      and for_random_calculator(largest, request) returns chosen {
+    chosen.calculator == sheet.calculator
+  }
 }
 
 // The random ones come first, since they make each set of operators as likely as any other.
@@ -268,6 +289,10 @@ fn choose_varied(pool: [Puzzle], count: Size, first: Size?) -> List<Puzzle> {
     invariant every candidate in candidates {
       candidate.at < pool.size
         and every puzzle in chosen { puzzle.target != pool[candidate.at].target }
+    }
+
+    invariant if first is some(at) {
+      if chosen.is_empty() { candidates[at].at == at } else { chosen[0] == pool[at] }
     }
 
     best = if chosen.is_empty() and first is some(at) {
