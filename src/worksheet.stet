@@ -286,6 +286,8 @@ fn choose_varied(pool: [Puzzle], count: Size, first: Size?) -> List<Puzzle> {
   var candidates = List.filled_by(pool.size, at => Candidate { at, penalty: dullness(pool[at]) })
   for _ in 0..count {
     invariant candidates.all_distinct(candidate => candidate.at)
+
+    // No target that has been chosen is still a candidate, so none is chosen twice.
     invariant every candidate in candidates {
       candidate.at < pool.size
         and every puzzle in chosen { puzzle.target != pool[candidate.at].target }
