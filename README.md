@@ -7,6 +7,7 @@ keypad, with an answer key that shows the display after every press. It also mar
     stet build                                    # writes tmp/main
     tmp/main --out tmp/monday                     # saves worksheet.svg and key.svg there
     tmp/main --digits 2 --max-par 7 --count 5     # a gentle sheet
+    tmp/main --target 100                         # for the hundredth day of school
     tmp/main --keys 7+-x/ --digits 4 --no-hints --out tmp/sevens
     tmp/main --seed 3
 
@@ -24,6 +25,7 @@ The last one leaves 1, 2, 5, −, ×, ÷ and = working, and prints puzzles like 
 | `--count N` | How many targets to set | 8 |
 | `--max-par N` | The most presses that a target may need | 10 |
 | `--seed N` | The same seed and options make the same sheet | a new one, which is printed |
+| `--target N` | One of the targets, from 1 to the display's largest | all are chosen by the seed |
 | `--no-hints` | Leaves hints such as "Division helps" off the worksheet | |
 | `--paper PAPER` | The size of the pages: `a4` or `letter` | `a4` |
 | `--mark FILE` | Marks the answers in this CSV file, or in standard input for `-` | the key is printed |
@@ -31,10 +33,16 @@ The last one leaves 1, 2, 5, −, ×, ÷ and = working, and prints puzzles like 
 Print the pages from a browser. Each file is one sheet of paper, and the defaults fit on one. More
 targets, or a par above 10, may go on to worksheet-page-2.svg and key-page-2.svg, and so on.
 
-The exit code is 1 if there are too few puzzles, 2 for a wrong option, 3 if the output can't be
-written (or 141 if a pipe's reader has gone), and 4 if a file of answers is refused. Without
-`--keys`, it tries every calculator before it gives up, which takes about half a minute with
-`--digits 4`.
+A `--target` has to be a puzzle like the rest: it can't be a number that can simply be typed, it has
+to take an idea, and its par has to be within `--max-par`. Without `--keys`, the seed keeps its usual
+calculator if that can set the number, and otherwise tries others. A refusal says why:
+
+    broken-calculator: can't set 365: these keys can't reach it. Try other --keys
+
+The exit code is 1 if `--target` can't be set or there are too few puzzles, 2 for a wrong option, 3
+if the output can't be written (or 141 if a pipe's reader has gone), and 4 if a file of answers is
+refused. Without `--keys`, it tries every calculator before it gives up, which takes about half a
+minute with `--digits 4`.
 
 ## Marking a sheet
 
@@ -98,10 +106,15 @@ Of each sheet:
 - It has as many targets as were asked for, all different, all on its own calculator, in order of
   par, and none above `--max-par`.
 - Most of its keys are broken, and its display has as many digits as `--digits` says.
-- A calculator is refused just when it has too few puzzles within `--max-par`, and the number found
-  is how many it has.
-- Without `--keys`, a sheet is refused only if every calculator that a seed can choose has too few,
-  and none of them has more than the number found. NOTES.md says which those are.
+- With `--target`, that number is one of its puzzles, so all of the above holds for it too.
+- A calculator is refused just when `--target` isn't one of its puzzles within `--max-par`, or else
+  it has too few of them. The number found is then how many it has.
+- The reason that's worked out for why `--keys` can't set a number is true: it can be typed, it can't
+  be reached, it takes no idea, or it's a puzzle whose par is too high.
+- Without `--keys`, a sheet is refused only if every calculator that a seed can choose would be.
+  NOTES.md says which those are. `--target` is blamed only if none of them can set it. Otherwise,
+  none that can set it has more puzzles than the number found.
+- `--target` doesn't change a seed's calculator if that one can set it.
 - Making it never runs forever.
 
 Of the places that are worked out for the rows, if no par is above 150:
@@ -127,8 +140,8 @@ and sums that the compiler can't prove safe are checked at run time.
 - That a puzzle lists all the tricks that apply to it. This is compared with a slow search of single
   presses, with up to five digit keys and on each width of display.
 - That a sheet's targets are varied, and that the options after "To make it again" make the same
-  pages and answers.
-- Reading the options, including which keys `--keys` names, and the exit codes.
+  pages and answers, with or without `--target`.
+- Reading the options, including which keys `--keys` names, the exit codes and each refusal's words.
 - That a folder never has pages of two sheets, or a worksheet page without its key page, and that
   other files are left alone. This is tried with a failing disk, a kill and a power cut at each step
   of a save, and with two runs at once.
