@@ -86,62 +86,70 @@ row with no name or an answer after the last target, and the message then gives 
 
 ## What's proved
 
-These hold for every set of keys and every display. They're about the calculator that
-src/calculator.stet defines, and src/ideas.stet says what counts as a puzzle on it.
+These hold for every set of keys and every display. They're about the worksheet's calculator, on
+which = counts as a press, and it's an error to reach a fraction, a negative number or a number too
+big to display, or to use a shortcut such as `× =`. A real one that allows those may beat par.
+src/calculator.stet defines the calculator, and src/ideas.stet says what counts as a puzzle on it.
 
 Of each puzzle:
 - No sequence of presses shows the target in fewer than its par, and its solution takes exactly par.
-  No route that ties with it has a lower largest number.
+  Of the routes that meet par, the solution is one whose largest number is lowest.
 - The solution uses only working keys. Each step is exact, and shows a whole number from 0 to the
   display's largest.
-- No sequence of digits alone shows the target.
-- All of its shortest routes overshoot, or they all divide, or + and − alone can reach it but take
-  at least three presses more.
-- Each trick that's recorded for it is true, and so is the trick's number: the solution's largest
-  display, or the fewest presses with only + and −.
-- Its solution uses the idea that's chosen for the hint, so a pupil who takes the hint can meet par.
-- The displays that are worked out for the answer key are the calculator's, press by press.
+- The target can't simply be typed.
+- It takes an idea: all of its shortest routes overshoot (show a number above the target), or they
+  all divide, or + and − alone can reach it but take at least three presses more.
+- Each of those ideas that the key gives for it is true. So is the number that goes with it: how high
+  the solution goes, or the fewest presses with only + and −.
+- Its solution uses the idea in the hint, so a pupil who takes the hint can meet par.
+- The displays for the answer key are the calculator's, press by press.
 
 Of each sheet:
 - It has as many targets as were asked for, all different, all on its own calculator, in order of
   par, and none above `--max-par`.
 - Most of its keys are broken, and its display has as many digits as `--digits` says.
 - With `--target`, that number is one of its puzzles, so all of the above holds for it too.
-- A calculator is refused just when `--target` isn't one of its puzzles within `--max-par`, or else
-  it has too few of them. The number found is then how many it has.
-- The reason that's worked out for why `--keys` can't set a number is true: it can be typed, it can't
-  be reached, it takes no idea, or it's a puzzle whose par is too high.
-- Without `--keys`, a sheet is refused only if every calculator that a seed can choose would be.
-  NOTES.md says which those are. `--target` is blamed only if none of them can set it. Otherwise,
-  none that can set it has more puzzles than the number found.
-- `--target` doesn't change a seed's calculator if that one can set it.
 - Making it never runs forever.
 
-Of the places that are worked out for the rows, if no par is above 150:
+Of the search for a sheet, which counts only the puzzles within `--max-par`:
+- It turns a calculator down just when `--target` isn't one of its puzzles, or else it has fewer than
+  `--count`. The number "found" is then how many it has.
+- With `--keys`, its reason for turning down `--target` is true: the number can be typed, can't be
+  reached, takes no idea, or is a puzzle whose par is too high.
+- Without `--keys`, it gives up only if it would turn down every calculator that a seed can choose.
+  NOTES.md says which those are. It blames `--target` only if none of them can set it. Otherwise,
+  none that can set it has more puzzles than the number "found".
+- Adding `--target` doesn't change the calculator that a seed chose, if that one can set the number.
+
+Of where the rows go on the pages, if no par is above 150:
 - Each row has one place, on one page, and they're in order. A row starts a new page only if it
   doesn't fit under the one before, and eight rows of par 10 or less fit on the first page.
 - No row's boxes run into another row, and each box is at least 6 mm from the edges of either paper.
 
 Of each answer, once it has been read from the file:
-- It scores just when it leaves the target on the display with no error. It gets two points just when
-  no shorter answer does that, and never more.
+- It scores just when it leaves the target on the display with no error. If so, it gets two points
+  when no shorter answer does that, and otherwise one.
 - It's blank just when it has no presses. The number that it's said to show is on the display, and
   the number of presses over par is right.
 - An error is reported just when there is one, and at the first press that makes one. The reason is
-  the first that applies, and has the calculator's own numbers.
+  true of that press, and has the calculator's own numbers.
 
 The proofs begin once the options and the answers have been read, and stop before anything is put
-into words or drawn. They don't limit how long a sheet takes. Nor do they rule out a panic: indexes
-and sums that the compiler can't prove safe are checked at run time.
+into words or drawn. They cover the search's refusals, but it's only tested that the command passes
+on just those, with the search's reason. They don't limit how long a sheet takes. Nor do they rule
+out a crash: indexes and sums that the compiler can't prove safe are checked at run time.
 
 ## What's only tested
 
 - That the calculator acts like a real one, by examples and against two separate versions.
-- That a puzzle lists all the tricks that apply to it. This is compared with a slow search of single
-  presses, with up to five digit keys and on each width of display.
+- That the key gives all the ideas that apply to a puzzle. This is compared with a slow search of
+  single presses, with up to five digit keys and on each width of display.
 - That a sheet's targets are varied, and that the options after "To make it again" make the same
   pages and answers, with or without `--target`.
-- Reading the options, including which keys `--keys` names, the exit codes and each refusal's words.
+- Reading the options, the exit codes and each refusal's words, and that a sheet's working keys are
+  the ones that `--keys` names.
+- That there are 705 calculators for a seed to choose from. The proofs use the program's own list of
+  which operators can work together.
 - That a folder never has pages of two sheets, or a worksheet page without its key page, and that
   other files are left alone. This is tried with a failing disk, a kill and a power cut at each step
   of a save, and with two runs at once.
