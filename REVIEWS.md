@@ -40,3 +40,46 @@ These all follow the rules as they're written, but could hurt a user. The worst 
    `Cy,7/7=,77/7=` is marked as one pupil, "Ben Cy", with no warning.
 7. **One refusal gives advice that can't help.** `--keys 5+ --target 5` says to try another operator
    too, but 5 can still simply be typed.
+
+## 2027-01-09, of e1870cd
+One small bug found. This review looked where the one above didn't.
+
+### Bug
+1. **If a file's lines end in CR alone, a refusal can give the wrong line.**
+
+       printf '"Ada\rLee",55x5=\rBen,55x5=\r,55x5=\r' | tmp/main --seed 3 --mark -
+
+   It should say "line 4 has no name". NOTES.md allows lines that end in CR, and says that line
+   breaks inside quotes count, so Ada has lines 1 and 2, and Ben has line 3. The same file with LF or
+   CR LF does get "line 4". But the program says "line 3 has no name", which sends the teacher to
+   Ben's row, where nothing is wrong. Bad quoting and an answer after the last target are misplaced
+   too, by one line for each CR inside quotes in the rows above. The file is still refused with exit
+   code 4, so no mark is wrong.
+
+### What was tried
+- 60,000 short, garbled files of answers, with each kind of line end and with all of them mixed,
+  against a separate reader written from NOTES.md. They differed only by the bug above.
+- Four digits: all 260,614 puzzles of 60 random sets of keys, against a separate search. The targets,
+  pars and explanations agreed, and both pages had the same rows. That search's own routes got the
+  right marks, and 200 requests with `--target` got the right row or the right refusal.
+- 400 requests without `--target`, against earlier builds. The answers and pages are byte for byte
+  those of 527a0e1, before `--target`, and the answers are those of d8ffacb, before `--paper`.
+- Marking from a link, a named pipe, a slow pipe and a part-read standard input. Names in several
+  scripts, a million empty rows, and megabytes of quotes, spaces or commas (each under 0.1 s).
+- Odd spellings of options and of `--out`, a full or closed standard output, saves to nested folders
+  at once, a locked folder, hard links, and a link or a folder in a draft's place.
+- In Chromium, A4 and Letter pages each print on one sheet of their paper, with margins of 0 to 10 mm.
+  Read-only pages again weren't tried on a real disk, since the review ran as root.
+
+### For the owner to decide
+The seven cases above are still open. These also follow the written rules, and the worst is first.
+
+8. **Ditto marks in a hand-typed file drop pupils, with exit code 0.** Of the rows `Ada,55x5=`,
+   `Ben,"`, `Cy,55x5=,112/2=`, `Dee,"` and `Eve,55x5=`, `--seed 3` marks a "Class of 3". The two
+   quotes make one cell, so Cy and Dee become part of Ben's answer. Should an answer with both a line
+   break and a comma be refused?
+9. **Any file named key.svg or worksheet.svg is replaced, even if it isn't a page.** An icon called
+   key.svg in the `--out` folder is lost, with no warning. Should the save be refused?
+10. **An invisible character costs a right answer its points.** With `--seed 3`, `55x5=` and then a
+    zero-width space (U+200B), as can come with pasted text, gets "press 6:  is not a key". The
+    teacher can't see what's wrong. Should it be ignored, or named?
