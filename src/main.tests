@@ -570,6 +570,25 @@ test "a faulty file is refused by name, with no marks" with scenarios {
   })
 }
 
+test "a CR alone ends a row, even if the first line ends in LF" with scenarios {
+  input = "Ada,7/7=\nBen\rCy,7/7=,77/7=\r\n"
+  with_tool(() => {
+    expect run_command("--keys 7/ --digits 2 --count 2 --seed 1 --mark -", input)
+      == CommandResult { stdout: printouts.mixed_line_ends }
+  })
+}
+
+fn refusal_of_input(problem: Str) -> CommandResult {
+  CommandResult { exit_code: 4, stderr: "broken-calculator: standard input: {problem}\n" }
+}
+
+test "a CR alone inside quotes counts as a line" with scenarios {
+  with_tool(() => {
+    expect run_command("--seed 3 --mark -", input: "\"Ada\rLee\",55x5=\rBen,55x5=\r,55x5=\r")
+      == refusal_of_input("line 4 has no name")
+  })
+}
+
 test "a file that can't be read is refused by name" with scenarios {
   file = each("missing.csv", "classes", "classes/latin.csv")
   with_tool(() => {

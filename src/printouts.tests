@@ -375,3 +375,26 @@ pub const marked_180 = """
   1. 180: 1 par, 1 over, 1 wrong, 0 blank
 
   """
+
+pub const mixed_line_ends = """
+  The Broken Calculator
+  Working keys: 7 ÷ =
+  Display: 0 to 99
+
+  Ada: 2 of 4
+  1. 1: par
+  2. 11: blank
+
+  Ben: 0 of 4
+  1. 1: blank
+  2. 11: blank
+
+  Cy: 4 of 4
+  1. 1: par
+  2. 11: par
+
+  Class of 3
+  1. 1: 2 par, 0 over, 0 wrong, 1 blank
+  2. 11: 1 par, 0 over, 0 wrong, 2 blank
+
+  """
