@@ -6,6 +6,13 @@ fn class_in(file: [u8]) -> List<Text> {
 
 fn spelled(answer: [Char]) -> Text { answer.map(letter => "{letter}").join("") }
 
+fn refusal(file: [u8]) -> Problem? {
+  _ = read_class(file, 2) catch problem { return problem }
+  none
+}
+
+const line_ends: List<Text> = ["\n", "\r\n", "\r"]
+
 test "each row is a pupil, even if another has the same name" {
   expect class_in("Sam,7/7=,77/7=\nSam,1,2") == ["Sam|7/7=|77/7=", "Sam|1|2"]
 }
@@ -42,13 +49,8 @@ test "a refusal gives the first faulty line, counting empty lines and those insi
     ("Ben,\"55", Problem.bad_quoting(5)),
   )
   later = each("", ",1", "Cy,1,2,3", "Cy,\"5\"", "Cy,5\"5")
-  file = ["Ada,\"1", "2\"", "", ",,", row, later].join(each("\n", "\r\n"))
-  _ = class_in(file) catch found {
-    expect found == problem
-    return
-  }
-
-  expect false
+  file = ["Ada,\"1", "2\"", "", ",,", row, later].join(each(line_ends))
+  expect refusal(file) == problem
 }
 
 test "any cells that are written as CSV are read back, but for their spaces" (
@@ -71,4 +73,24 @@ test "however a file is garbled, a pupil has a name and no answer too many" (pie
   pupils = read_class(file, 2) catch _ { return }
   expect pupils.size > 0
     and pupils.all(pupil => not pupil.name.is_blank() and pupil.answers.size <= 2)
+}
+
+// These make good rows, each kind of faulty one, and quotes that run over several lines.
+const sample_lines: List<Text> = ["Ada", "Ben,7,77", "", " ", ",7", "Cy,7,7,7", "\"Dee", "7\",7"]
+
+type SampleLine = Int where 0 <= it < sample_lines.size
+type LineEnd = Int where 0 <= it < line_ends.size
+
+test "a file is read or refused in the same way, whichever end each line has" (
+  lines: List<(SampleLine, LineEnd)>,
+) {
+  var plain = "", mixed = ""
+  for (line, end) in lines {
+    next = sample_lines[line] + line_ends[end]
+    if mixed.ends_with("\r") and next == "\n" { continue }  // That would be one CR LF.
+    plain += "{sample_lines[line]}\n"
+    mixed += next
+    expect refusal(mixed) == refusal(plain)
+    if refusal(plain) is none { expect read_class(mixed, 2) == read_class(plain, 2) }
+  }
 }
