@@ -27,6 +27,7 @@ None.
 14. Marking uses exactly the sheet that the same options print, and changes no file.
 15. A sheet that's made with `--target` has that number on it, with its true par.
 16. The options after "To make it again" make the same sheet, and mark it.
+17. A file gets the same marks, or the same refusal, whichever line ends it uses.
 
 ## Other rules
 - The obvious method is + and − alone, in the fewest presses that those allow, and "several presses"
@@ -84,7 +85,7 @@ None.
   quotes. A cell with nothing else is empty. Outside a cell's quotes, only plain spaces and tabs are
   allowed, and anything else is bad quoting, as is a quote in the middle of an unquoted cell.
 - A name of nothing but zero-width characters counts as no name.
-- Lines may end in CR alone, as on old Macs, if the first one does. Otherwise a lone CR is a space.
+- LF, CR LF and CR alone are each one line break, in any mix. Outside quotes, each ends a row.
 - A reason gives numbers as the display would, with no leading zeros. A leading zero is still a press.
 - A tab or a line break in a name is printed as a space. Any other control character or direction
   mark, in a name or as a key, is printed as �, so that a pupil can't forge or hide a line of marks.

@@ -30,11 +30,11 @@ Problem is Shown {
   }
 }
 
-const leniency = csv.Leniency { trim_around_quotes: true, allow_lone_cr: true }
+const leniency = csv.Leniency { trim_around_quotes: true }
 
 pub fn read_class(file: [u8], target_count: Size) -> List<Pupil> {
   text = file.utf8() else fail Problem.not_utf8
-  strict = csv.repair(text, ',', leniency)
+  strict = csv.repair(with_lf_line_ends(text), ',', leniency)
   var rows = csv.reader(strict, ','), pupils = List<Pupil>()
 
   // The error's own line can be far below a quote that was left open, so the row's is used.
@@ -45,6 +45,9 @@ pub fn read_class(file: [u8], target_count: Size) -> List<Pupil> {
   if pupils.is_empty() { fail Problem.no_pupils }
   pupils
 }
+
+// csv's own allow_lone_cr goes by how the first line ends, and doesn't count a CR inside quotes.
+fn with_lf_line_ends(text: Str) -> Text { text.replace("\r\n", "\n").replace("\r", "\n") }
 
 // Returns none for a row that's wholly empty.
 fn read_pupil(cells: [Text], line: Size, target_count: Size) -> Pupil? {

@@ -26,7 +26,12 @@ test "it reads what a spreadsheet saves" {
 test "spaces around a cell or inside an answer are ignored" {
   expect class_in(" Mary Ann\u{a0}, 7 /\t7\u{3000}= ,  \n") == ["Mary Ann|7/7=|"]
   expect class_in("\u{feff} \" Ng, Zoë \" ,\t\"7/\r\n7=\" ,77\n") == ["Ng, Zoë|7/7=|77"]
-  expect class_in("Ada\nBen,7\r7\n") == ["Ada||", "Ben|77|"]
+  expect class_in("Ada\nBen,\"7\r7\"\n") == ["Ada||", "Ben|77|"]
+}
+
+test "a CR alone is a line break wherever it is, even beside another" {
+  expect class_in("Ada\nBen,7\r7\n") == ["Ada||", "Ben|7|", "7||"]
+  expect refusal(each("Ada\r\r\n,7", "Ada\n\r,7", "\"Ada\r\"\r,7")) == :no_name(3)
 }
 
 test "missing answers are blank, and empty rows and spare empty cells are ignored" {
@@ -53,14 +58,15 @@ test "a refusal gives the first faulty line, counting empty lines and those insi
   expect refusal(file) == problem
 }
 
-test "any cells that are written as CSV are read back, but for their spaces" (
+test "any cells that are written as CSV are read back, but for their spaces and line ends" (
   rows: List<[Text; 3]>,
 ) {
   var file = csv.Writer.for_programs(','), expected = List<Text>()
   for [name, first, second] in rows + [["", "", ""]] {
     file.write_row(["<{name}>", first, second])
     presses = "{first}|{second}".char_list().filter(letter => not letter.is_space())
-    expected.push("<{name}>|{spelled(presses)}")
+    name_lines = name.split_text("\r\n").list().flat_map(part => part.split('\r').list())
+    expected.push("<{name_lines.join("\n")}>|{spelled(presses)}")
   }
 
   expect class_in(file.take_text()) == expected
