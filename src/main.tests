@@ -589,6 +589,18 @@ test "a CR alone inside quotes counts as a line" with scenarios {
   })
 }
 
+test "a file with semicolons or tabs between its cells is refused" with scenarios {
+  (input, line) = each(
+    ("Ada;55x5=;112/2=", 1),
+    ("Ng, Zoë;55x5=;112/2=\r\nAda;55x5=;\r\n", 1),
+    ("Lee\t\t\nAda\t55x5=\t112/2=\n", 2),
+  )
+  problem = "line {line} has a semicolon or a tab. Save it with commas between the cells"
+  with_tool(() => {
+    expect run_command("--seed 3 --mark -", input) == refusal_of_input(problem)
+  })
+}
+
 test "a file that can't be read is refused by name" with scenarios {
   file = each("missing.csv", "classes", "classes/latin.csv")
   with_tool(() => {
