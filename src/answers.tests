@@ -100,3 +100,30 @@ test "a file is read or refused in the same way, whichever end each line has" (
     if refusal(plain) is none { expect read_class(mixed, 2) == read_class(plain, 2) }
   }
 }
+
+const sample_names: List<Text> = ["Ada", "Ng, Zoë", " Sam \"Sums\" Lee"]
+const sample_answers: List<Text> = ["", "7/7=", " 77 / 7 = "]
+
+type SampleName = Int where 0 <= it < sample_names.size
+type SampleAnswer = Int where 0 <= it < sample_answers.size
+
+test "whatever a spreadsheet puts between cells, a class is marked on its own answers or refused" (
+  rows: List<(SampleName, [SampleAnswer; 2])>,
+) {
+  class = rows.map(((name, [first, second])) => {
+    [sample_names[name], sample_answers[first], sample_answers[second]]
+  })
+
+  // With no answer at all, a file's tabs are just white space at the ends of its rows.
+  if class.all(([_, first, second]) => first.is_empty() and second.is_empty()) { return }
+
+  expected = class_in(saved_with(',', class))
+  file = saved_with(each(';', '\t'), class)
+  expect refusal(file) is not none or class_in(file) == expected
+}
+
+fn saved_with(separator: csv.Separator, rows: [[Text; 3]]) -> Text {
+  var writer = csv.Writer.for_programs(separator)
+  for row in rows { writer.write_row(row) }
+  writer.take_text()
+}
