@@ -81,11 +81,13 @@ None.
 - A file of answers that isn't UTF-8 counts as one that can't be read.
 - A refusal gives the line on which the faulty row starts. Empty lines count, and so do line breaks
   inside quotes.
-- A space is any white space, as in `--keys`, even a tab, a no-break space or a line break inside
+- A file is refused if any cell, quoted or not, has a semicolon or a tab once the white space at its
+  ends is dropped. Within a row, that comes after bad quoting and before the other reasons.
+- A space is any other white space, as in `--keys`, even a no-break space or a line break inside
   quotes. A cell with nothing else is empty. Outside a cell's quotes, only plain spaces and tabs are
   allowed, and anything else is bad quoting, as is a quote in the middle of an unquoted cell.
 - A name of nothing but zero-width characters counts as no name.
 - LF, CR LF and CR alone are each one line break, in any mix. Outside quotes, each ends a row.
 - A reason gives numbers as the display would, with no leading zeros. A leading zero is still a press.
-- A tab or a line break in a name is printed as a space. Any other control character or direction
-  mark, in a name or as a key, is printed as �, so that a pupil can't forge or hide a line of marks.
+- A line break in a name is printed as a space. Any other control character or direction mark, in a
+  name or as a key, is printed as �, so that a pupil can't forge or hide a line of marks.

@@ -52,6 +52,9 @@ name, and then their answers in the sheet's order, spelled as for `--keys`. Spac
     Ada,7/7=,7=77/7=
     Ben,,7/77=
 
+Cells are separated by commas only. Some spreadsheets use semicolons or tabs, so choose commas as you
+save.
+
 Then add `--mark` to the options that made the sheet, which the key gives after "To make it again".
 They have to include `--seed`, and can't include `--out`.
 
@@ -82,7 +85,8 @@ Only the display after an answer's last press counts, so it may end with an oper
 | `blank` | There's no answer | 0 |
 
 A file is refused, with no marks, if it can't be read or has no pupils. So is one with bad quoting, a
-row with no name or an answer after the last target, and the message then gives the first such line.
+semicolon or a tab inside a cell, a row with no name or an answer after the last target. The message
+then gives the line on which the first such row starts.
 
 ## What's proved
 

@@ -15,6 +15,7 @@ pub type Problem =
   | not_utf8
   | no_pupils
   | bad_quoting(line: Size)
+  | wrong_separator(line: Size)
   | no_name(line: Size)
   | extra_answer(line: Size)
 
@@ -24,6 +25,8 @@ Problem is Shown {
       :not_utf8 => "it isn't UTF-8. Save it as CSV UTF-8"
       :no_pupils => "it has no pupils"
       :bad_quoting(line) => "line {line} has a quote that's out of place or isn't closed"
+      :wrong_separator(line) =>
+        "line {line} has a semicolon or a tab. Save it with commas between the cells"
       :no_name(line) => "line {line} has no name"
       :extra_answer(line) => "line {line} has an answer after the last target"
     }
@@ -51,12 +54,17 @@ fn with_lf_line_ends(text: Str) -> Text { text.replace("\r\n", "\n").replace("\r
 
 // Returns none for a row that's wholly empty.
 fn read_pupil(cells: [Text], line: Size, target_count: Size) -> Pupil? {
+  if cells.any(has_wrong_separator) { fail Problem.wrong_separator(line) }
+
   last_filled = try cells.find_last_where(cell => not unicode.trim(cell).is_empty())
   name = unicode.trim(cells[0])
   if name.is_blank() { fail Problem.no_name(line) }
   if last_filled > target_count { fail Problem.extra_answer(line) }
   Pupil { name, answers: cells[1..last_filled + 1].map(cell => without_spaces(cell)) }
 }
+
+// A spreadsheet may put one of these between its cells. A tab at either end is just white space.
+fn has_wrong_separator(cell: Str) -> Bool { cell.has(';') or unicode.trim(cell).has('\t') }
 
 fn without_spaces(cell: Str) -> List<Char> {
   cell.char_list().filter(letter => not letter.is_space())

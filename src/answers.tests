@@ -24,7 +24,7 @@ test "it reads what a spreadsheet saves" {
 }
 
 test "spaces around a cell or inside an answer are ignored" {
-  expect class_in(" Mary Ann\u{a0}, 7 /\t7\u{3000}= ,  \n") == ["Mary Ann|7/7=|"]
+  expect class_in(" Mary Ann\u{a0},\t7 / 7\u{3000}=\t,  \n") == ["Mary Ann|7/7=|"]
   expect class_in("\u{feff} \" Ng, Zoë \" ,\t\"7/\r\n7=\" ,77\n") == ["Ng, Zoë|7/7=|77"]
   expect class_in("Ada\nBen,\"7\r7\"\n") == ["Ada||", "Ben|77|"]
 }
@@ -43,27 +43,44 @@ test "a file with no pupils, or that isn't UTF-8, is refused" {
   expect class_in(concat(["Ada,1\nZo", [0xeb], ",2\n"])) fails :not_utf8
 }
 
+test "a semicolon, or a tab that isn't at an end, is refused in any cell" {
+  cell = each(";", "7;", "7 /\t7", "\"Ng; Zoë\"", "\"7\t7\"", "\"7\n\t7\"")
+  expect refusal(each("{cell},7", "Ada,{cell}", "Ada,7,7,{cell}")) == :wrong_separator(1)
+  expect class_in("\t\nAda\t\u{a0},\"\u{a0}\t7\t\n\",\t,\t") == ["Ada|7|"]
+}
+
 test "a refusal gives the first faulty line, counting empty lines and those inside quotes" {
   (row, problem) = each(
     (" ,1", Problem.no_name(5)),
     (" \u{feff}", Problem.no_name(5)),
     ("Ben,1,2,3", Problem.extra_answer(5)),
     ("Ben,,,,3", Problem.extra_answer(5)),
+    ("Ben;1;2", Problem.wrong_separator(5)),
+    (",1\t2", Problem.wrong_separator(5)),
+    ("Ben,1,2,3,;", Problem.wrong_separator(5)),
+    ("Ben;1,\"5\"5", Problem.bad_quoting(5)),
+    ("\"Ben\"\t\"1\"", Problem.bad_quoting(5)),
     ("Ben,5\"5", Problem.bad_quoting(5)),
     ("Ben,\"5\"5", Problem.bad_quoting(5)),
     ("Ben,\"55", Problem.bad_quoting(5)),
   )
-  later = each("", ",1", "Cy,1,2,3", "Cy,\"5\"", "Cy,5\"5")
+  later = each("", ",1", "Cy,1,2,3", "Cy;1", "Cy,\"5\"", "Cy,5\"5")
   file = ["Ada,\"1", "2\"", "", ",,", row, later].join(each(line_ends))
   expect refusal(file) == problem
 }
 
-test "any cells that are written as CSV are read back, but for their spaces and line ends" (
+test "any cells that are written as CSV are refused, or read back but for spaces and line ends" (
   rows: List<[Text; 3]>,
 ) {
   var file = csv.Writer.for_programs(','), expected = List<Text>()
   for [name, first, second] in rows + [["", "", ""]] {
-    file.write_row(["<{name}>", first, second])
+    cells: [Text; 3] = ["<{name}>", first, second]
+    if cells.any(cell => unicode.trim(cell).has(';') or unicode.trim(cell).has('\t')) {
+      expect refusal(saved_with(',', [cells])) == :wrong_separator(1)
+      continue
+    }
+
+    file.write_row(cells)
     presses = "{first}|{second}".char_list().filter(letter => not letter.is_space())
     name_lines = name.split_text("\r\n").list().flat_map(part => part.split('\r').list())
     expected.push("<{name_lines.join("\n")}>|{spelled(presses)}")
@@ -72,10 +89,12 @@ test "any cells that are written as CSV are read back, but for their spaces and 
   expect class_in(file.take_text()) == expected
 }
 
-type Piece = Int where 0 <= it <= 7
+const garbles: List<Text> = ["Ada", "7", ",", "\"", " ", "\r", "\n", "\u{feff}", ";", "\t"]
+
+type Piece = Int where 0 <= it < garbles.size
 
 test "however a file is garbled, a pupil has a name and no answer too many" (pieces: List<Piece>) {
-  file = pieces.map(piece => ["Ada", "7", ",", "\"", " ", "\r", "\n", "\u{feff}"][piece]).join("")
+  file = pieces.map(piece => garbles[piece]).join("")
   pupils = read_class(file, 2) catch _ { return }
   expect pupils.size > 0
     and pupils.all(pupil => not pupil.name.is_blank() and pupil.answers.size <= 2)
