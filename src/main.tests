@@ -601,6 +601,22 @@ test "a file with semicolons or tabs between its cells is refused" with scenario
   })
 }
 
+test "ditto marks that join several rows are bad quoting" with scenarios {
+  input = "Ada,55x5=\nBen,\"\nCy,55x5=,112/2=\nDee,\"\nEve,55x5=\n"
+  with_tool(() => {
+    expect run_command("--seed 3 --mark -", input)
+      == refusal_of_input("line 2 has a quote that's out of place or isn't closed")
+  })
+}
+
+test "a cell may have a comma or a line break, and tabs at its ends" with scenarios {
+  with_tool(() => {
+    write_file("class.csv", "\"Ng, Zoë\",\t7/7=\t,\"77/\n7=\"\n\"Ada\nLee\",\"7,7\"\n")
+    expect run_command("--keys 7/ --digits 2 --count 2 --seed 1 --mark class.csv")
+      == CommandResult { stdout: printouts.quoted_cells }
+  })
+}
+
 test "a file that can't be read is refused by name" with scenarios {
   file = each("missing.csv", "classes", "classes/latin.csv")
   with_tool(() => {

@@ -398,3 +398,22 @@ pub const mixed_line_ends = """
   2. 11: 1 par, 0 over, 0 wrong, 2 blank
 
   """
+
+pub const quoted_cells = """
+  The Broken Calculator
+  Working keys: 7 ÷ =
+  Display: 0 to 99
+
+  Ng, Zoë: 4 of 4
+  1. 1: par
+  2. 11: par
+
+  Ada Lee: 0 of 4
+  1. 1: press 2: , is not a key
+  2. 11: blank
+
+  Class of 2
+  1. 1: 1 par, 0 over, 1 wrong, 0 blank
+  2. 11: 1 par, 0 over, 0 wrong, 1 blank
+
+  """
