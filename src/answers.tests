@@ -146,3 +146,21 @@ fn saved_with(separator: csv.Separator, rows: [[Text; 3]]) -> Text {
   for row in rows { writer.write_row(row) }
   writer.take_text()
 }
+
+// A person who types a file quotes nothing, and may use a quote for anything else.
+const typed_answers: List<Text> = ["", "7/7=", "\"", " \" ", "\"\"", "\"7", "7\""]
+
+type TypedAnswer = Int where 0 <= it < typed_answers.size
+type TypedRow = List<TypedAnswer> where it.size <= 2
+
+test "whatever quotes are typed as answers, each pupil is marked in order or the file is refused" (
+  rows: List<(TypedRow, LineEnd)>,
+) {
+  var file = "", names = List<Text>()
+  for at, (answers, end) in rows {
+    name = "Pupil {at}"
+    file += name + answers.map(answer => ",{typed_answers[answer]}").join("") + line_ends[end]
+    names.push(name)
+    if refusal(file) is none { expect read_class(file, 2).map(pupil => pupil.name) == names }
+  }
+}
