@@ -1,7 +1,9 @@
 # Notes
 
 ## Open questions
-None.
+1. Should a ditto mark be refused wherever it is? Two that enclose a comma or a line break, but not
+   both, still make an ordinary quoted cell, as the owner asked. So in `Ben,",",21-5x5=` the third
+   answer is marked as the second. And the lines `Ben,"`, `Cy` and `",55x5=` are one row, without Cy.
 
 ## Rules that must always hold
 1. Nobody can beat a printed par without leaving the display's range.
@@ -28,6 +30,8 @@ None.
 15. A sheet that's made with `--target` has that number on it, with its true par.
 16. The options after "To make it again" make the same sheet, and mark it.
 17. A file gets the same marks, or the same refusal, whichever line ends it uses.
+18. Either a file is refused, with no marks, or each of its rows with a name is marked as one pupil,
+    in order.
 
 ## Other rules
 - The obvious method is + and − alone, in the fewest presses that those allow, and "several presses"
@@ -86,6 +90,7 @@ None.
 - A space is any other white space, as in `--keys`, even a no-break space or a line break inside
   quotes. A cell with nothing else is empty. Outside a cell's quotes, only plain spaces and tabs are
   allowed, and anything else is bad quoting, as is a quote in the middle of an unquoted cell.
+- A cell that has both a line break and a comma, even at its ends, is bad quoting too.
 - A name of nothing but zero-width characters counts as no name.
 - LF, CR LF and CR alone are each one line break, in any mix. Outside quotes, each ends a row.
 - A reason gives numbers as the display would, with no leading zeros. A leading zero is still a press.

@@ -53,7 +53,8 @@ name, and then their answers in the sheet's order, spelled as for `--keys`. Spac
     Ben,,7/77=
 
 Cells are separated by commas only. Some spreadsheets use semicolons or tabs, so choose commas as you
-save.
+save. Ditto marks (") aren't understood, so write each name and answer out. Two of them make one cell
+of all that's between them, and a cell with both a line break and a comma counts as bad quoting.
 
 Then add `--mark` to the options that made the sheet, which the key gives after "To make it again".
 They have to include `--seed`, and can't include `--out`.

@@ -54,6 +54,7 @@ fn with_lf_line_ends(text: Str) -> Text { text.replace("\r\n", "\n").replace("\r
 
 // Returns none for a row that's wholly empty.
 fn read_pupil(cells: [Text], line: Size, target_count: Size) -> Pupil? {
+  if cells.any(may_hide_rows) { fail Problem.bad_quoting(line) }
   if cells.any(has_wrong_separator) { fail Problem.wrong_separator(line) }
 
   last_filled = try cells.find_last_where(cell => not unicode.trim(cell).is_empty())
@@ -62,6 +63,9 @@ fn read_pupil(cells: [Text], line: Size, target_count: Size) -> Pupil? {
   if last_filled > target_count { fail Problem.extra_answer(line) }
   Pupil { name, answers: cells[1..last_filled + 1].map(cell => without_spaces(cell)) }
 }
+
+// Two ditto marks make one valid quoted cell out of all the rows between them.
+fn may_hide_rows(cell: Str) -> Bool { cell.has('\n') and cell.has(',') }
 
 // A spreadsheet may put one of these between its cells. A tab at either end is just white space.
 fn has_wrong_separator(cell: Str) -> Bool { cell.has(';') or unicode.trim(cell).has('\t') }

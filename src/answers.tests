@@ -49,6 +49,12 @@ test "a semicolon, or a tab that isn't at an end, is refused in any cell" {
   expect class_in("\t\nAda\t\u{a0},\"\u{a0}\t7\t\n\",\t,\t") == ["Ada|7|"]
 }
 
+test "a line break and a comma, anywhere in any one cell, are bad quoting" {
+  end = each(line_ends)
+  cell = each("\"{end},\"", "\",{end}\"", "\"7,7{end}7\"", "\"Ng, Zoë {end} \"")
+  expect refusal(each("{cell},7", "Ada,{cell}", "Ada,7,7,{cell}")) == :bad_quoting(1)
+}
+
 test "a refusal gives the first faulty line, counting empty lines and those inside quotes" {
   (row, problem) = each(
     (" ,1", Problem.no_name(5)),
@@ -60,6 +66,7 @@ test "a refusal gives the first faulty line, counting empty lines and those insi
     ("Ben,1,2,3,;", Problem.wrong_separator(5)),
     ("Ben;1,\"5\"5", Problem.bad_quoting(5)),
     ("\"Ben\"\t\"1\"", Problem.bad_quoting(5)),
+    (",1;2,\"\n,\"", Problem.bad_quoting(5)),
     ("Ben,5\"5", Problem.bad_quoting(5)),
     ("Ben,\"5\"5", Problem.bad_quoting(5)),
     ("Ben,\"55", Problem.bad_quoting(5)),
@@ -75,6 +82,11 @@ test "any cells that are written as CSV are refused, or read back but for spaces
   var file = csv.Writer.for_programs(','), expected = List<Text>()
   for [name, first, second] in rows + [["", "", ""]] {
     cells: [Text; 3] = ["<{name}>", first, second]
+    if cells.any(cell => cell.has(',') and (cell.has('\r') or cell.has('\n'))) {
+      expect refusal(saved_with(',', [cells])) == :bad_quoting(1)
+      continue
+    }
+
     if cells.any(cell => unicode.trim(cell).has(';') or unicode.trim(cell).has('\t')) {
       expect refusal(saved_with(',', [cells])) == :wrong_separator(1)
       continue
