@@ -502,6 +502,21 @@ test "whatever the target, the key's footer makes the same sheet again, and mark
   })
 }
 
+fn footer_on(path: Str) -> Text {
+  words = reader.marks_on(read_file(path) else panic("not saved")).filter_map(mark => mark.words)
+  words.last() else panic("nothing is written")
+}
+
+test "two worksheets with the same sheet number have different footers" with scenarios {
+  with_tool(() => {
+    expect run_command("--seed 3 --out usual").exit_code == 0
+    expect run_command("--seed 3 --target 100 --out chosen").exit_code == 0
+    expect footer_on("usual/worksheet.svg") != footer_on("chosen/worksheet.svg")
+    expect footer_on("usual/worksheet.svg")
+      == "Sheet 3. To make it again: --keys 125-x/ --digits 3 --count 8 --max-par 10 --seed 3"
+  })
+}
+
 test "--mark prints each pupil's marks and then the class's" with scenarios {
   with_tool(() => {
     write_file(
