@@ -517,6 +517,36 @@ test "two worksheets with the same sheet number have different footers" with sce
   })
 }
 
+type SomeTargets = Int where 1 <= it <= 12
+
+test "whatever the options, any one page is enough to mark its own sheet" (
+  count: SomeTargets,
+  max_par: RoomyPar,
+  seed: Int?,
+  target: NarrowTarget?,
+  is_plain_letter: Bool,
+) with scenarios {
+  var options = "--digits 2 -n {count} --max-par {max_par}"
+  if seed is some(number) { options += " -s {number}" }
+  if target is some(number) { options += " --target {number}" }
+  if is_plain_letter { options += " --no-hints --paper letter" }
+  with_tool(() => {
+    key = run_command("{options} --out week").stdout
+    solutions = key.lines().filter_map(line => line.strip_prefix("   press")).join(",")
+    first_footer = footer_on("week/key.svg")
+    for ending in [".svg", "-page-2.svg", "-page-3.svg"] {
+      if read_file("week/key{ending}") is none { break }
+      for kind in ["worksheet", "key"] {
+        footer = footer_on("week/{kind}{ending}")
+        marks = run_command("{recipe_in(footer)} --mark -", input: "Key,{solutions}").stdout
+        expect marks.lines()[..4] == key.lines()[..4]
+        expect marks.contains("\nKey: {2 * count} of {2 * count}\n")
+        expect footer == first_footer
+      }
+    }
+  })
+}
+
 test "--mark prints each pupil's marks and then the class's" with scenarios {
   with_tool(() => {
     write_file(
