@@ -28,7 +28,8 @@
 13. A reported error is real, and is the answer's first.
 14. Marking uses exactly the sheet that the same options print, and changes no file.
 15. A sheet that's made with `--target` has that number on it, with its true par.
-16. The options after "To make it again" make the same sheet, and mark it.
+16. The options after "To make it again", on any page of the worksheet or the key, make that very
+    sheet, and mark it.
 17. A file gets the same marks, or the same refusal, whichever line ends it uses.
 18. Either a file is refused, with no marks, or each of its rows with a name is marked as one pupil,
     in order.
@@ -71,8 +72,8 @@
 - A later page has no keypad picture or rules. It has the name line or the answer key's heading, the
   working keys, the display's range and the footer. When there are several pages, each says which
   it is, as in "Page 2 of 3".
-- Each page has its seed at the foot, as its sheet number. A footer that would reach the margin is
-  set in smaller type.
+- Every page of the worksheet and the key has the same footer: the seed, as the sheet number, and then
+  "To make it again" with the options. A footer that would reach the margin is set in smaller type.
 - Saving removes the later pages of whatever sheet was in the folder before. Files with any other
   name are left alone, even worksheet-2.svg, key-page-1.svg or key-page-02.svg.
 - If the new pages can't all be written out, all the old ones stay. If a save is cut short after

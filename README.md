@@ -56,8 +56,9 @@ Cells are separated by commas only. Some spreadsheets use semicolons or tabs, so
 save. Ditto marks (") aren't understood, so write each name and answer out. Two of them make one cell
 of all that's between them, and a cell with both a line break and a comma counts as bad quoting.
 
-Then add `--mark` to the options that made the sheet, which the key gives after "To make it again".
-They have to include `--seed`, and can't include `--out`.
+Then add `--mark` to the options that made the sheet, which every page gives after "To make it again".
+They have to include `--seed`, and can't include `--out`. The sheet number alone isn't enough, since
+different sheets can share one.
 
     tmp/main --keys 7/ --digits 2 --count 2 --max-par 10 --seed 1 --mark class.csv
 
@@ -150,7 +151,7 @@ out a crash: indexes and sums that the compiler can't prove safe are checked at 
 - That the key gives all the ideas that apply to a puzzle. This is compared with a slow search of
   single presses, with up to five digit keys and on each width of display.
 - That a sheet's targets are varied, and that the options after "To make it again" make the same
-  pages and answers, with or without `--target`.
+  pages and answers, with or without `--target`. Those on any page mark that very sheet.
 - Reading the options, the exit codes and each refusal's words, and that a sheet's working keys are
   the ones that `--keys` names.
 - That there are 705 calculators for a seed to choose from. The proofs use the program's own list of

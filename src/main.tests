@@ -387,9 +387,10 @@ test "a chosen target's row is like any other, in the answers and on the pages" 
     expect run_command("{options} --target {target} --out chosen")
       == CommandResult { stdout: "{usual.stdout.trim_end()} --target {target}\n" }
 
-    (worksheet_page, some(key_page)) = saved_pages("usual") else panic("not saved")
-    expect saved_pages("chosen")
-      == (worksheet_page, key_page.replace("--seed 5<", "--seed 5 --target {target}<"))
+    for name in ["worksheet.svg", "key.svg"] {
+      page = read_file("usual/{name}") else panic("not saved")
+      expect read_file("chosen/{name}") == page.replace("--seed 5<", "--seed 5 --target {target}<")
+    }
   })
 }
 

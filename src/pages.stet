@@ -4,7 +4,7 @@ import markup
 import ./keypad
 import ./layout { cell, cell_height, cells_left }
 import ./puzzles { Puzzle }
-import ./svg { Area, Paper }
+import ./svg { Area }
 import ./wording
 import ./worksheet { Worksheet }
 
@@ -32,31 +32,24 @@ pub fn draw(sheet: Worksheet) -> List<Page> {
 
     top = page_top(sheet, page, page_count)
     Page {
-      worksheet: framed(
-        sheet.request.paper,
-        top + blank,
-        corner: "Name ________________________",
-        footer: "Sheet {sheet.request.seed}",
-      ),
-      key: framed(
-        sheet.request.paper,
-        top + solved,
-        corner: "Answer key, with the display under each press",
-        footer: "Sheet {sheet.request.seed}. To make it again: {wording.recipe(sheet)}",
-      ),
+      worksheet: framed(sheet, top + blank, corner: "Name ________________________"),
+      key: framed(sheet, top + solved, corner: "Answer key, with the display under each press"),
     }
   })
 }
 
-fn framed(paper: Paper, body: [Html], corner: Str, footer: Str) -> Text {
+fn framed(sheet: Worksheet, body: [Html], corner: Str) -> Text {
   var shapes: List<Html> = [
     svg.text(left, 80, "The Broken Calculator", 34, bold: true),
     svg.text(right, 80, corner, 16, anchor: :end),
   ]
   shapes.extend(body)
+
+  // Different sheets can share a number, so every page needs the options too.
+  footer = "Sheet {sheet.request.seed}. To make it again: {wording.recipe(sheet)}"
   footer_size = min(11, svg.size_to_fit(footer, footer_width))
   shapes.push(svg.text(left, svg.page_height - 42, footer, footer_size, svg.faint))
-  svg.document("The Broken Calculator", paper, shapes)
+  svg.document("The Broken Calculator", sheet.request.paper, shapes)
 }
 
 // What comes between the title and the first row.

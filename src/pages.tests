@@ -2,6 +2,7 @@ import ./calculator { Calculator, Digit, Operator }
 import ./helpers { with_keys }
 import ./layout { cell_width }
 import ./reader { Mark, boxes_in, is_inside, marks_on, overlap, words_in }
+import ./svg { Paper }
 import ./worksheet { Request }
 
 fn sevens(has_hints: Bool = true) -> Worksheet {
@@ -24,7 +25,8 @@ fn words_on(drawn: Str) -> Text {
 test "the worksheet has each target, its par and a box for each press, but no answers" {
   drawn = worksheet_page(sevens())
   expect words_on(drawn).contains(
-    "|1. Make|1|par 4|Hint: Division helps.|2. Make|11|par 5|Hint: Division helps.|Sheet 1|"
+    "|1. Make|1|par 4|Hint: Division helps.|2. Make|11|par 5|Hint: Division helps.|"
+      + "Sheet 1. To make it again: --keys 7/ --digits 2 --count 2 --max-par 10 --seed 1|"
   )
   expect drawn.count("width=\"{cell_width}\" height=\"{cell_height}\"") == 4 + 5
   expect drawn.contains("whole numbers from 0 to 99,")
@@ -218,14 +220,11 @@ test "a later page has the name line or the key's heading, the keys, the range a
   sheet = worksheet.for_calculator(with_keys("37+x/"), Request { seed: 4, count: 20, max_par: 10 })
   pages = draw(sheet)
   (number, first_target) = each((2, 9), (3, 20))
-  (drawn, corner, footer) = each(
-    (pages[number - 1].worksheet, "Name ________________________", "Sheet 4"),
-    (
-      pages[number - 1].key,
-      "Answer key, with the display under each press",
-      "Sheet 4. To make it again: --keys 37+x/ --digits 3 --count 20 --max-par 10 --seed 4",
-    ),
+  (drawn, corner) = each(
+    (pages[number - 1].worksheet, "Name ________________________"),
+    (pages[number - 1].key, "Answer key, with the display under each press"),
   )
+  footer = "Sheet 4. To make it again: --keys 37+x/ --digits 3 --count 20 --max-par 10 --seed 4"
   expect words_on(drawn).starts_with(
     "The Broken Calculator|{corner}|Working keys:|3|7|+|×|÷|=|Display: 0 to 999|Page {number} of 3|{first_target}. Make|"
   )
@@ -254,7 +253,8 @@ test "a footer is made smaller if it would reach the margin, and only then" {
     (Int.min_value(), Paper.letter, 9),
   )
   request = Request { seed, count: 100, max_par: Int.max_value(), has_hints: false, paper }
-  drawn = key_page(worksheet.for_calculator(with_keys("37+-x/"), request))
+  sheet = worksheet.for_calculator(with_keys("37+-x/"), request)
+  drawn = each(worksheet_page(sheet), key_page(sheet))
   expect drawn.lines()
     .any(line => line.contains(">Sheet ") and line.contains("font-size=\"{size}\""))
 }
