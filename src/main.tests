@@ -592,6 +592,24 @@ test "zeros, other spellings and presses after = are marked by the calculator's 
   })
 }
 
+test "an en dash is the − key in an answer" with scenarios {
+  with_tool(() => {
+    expect run_command("--seed 3 --mark -", input: "Ada,,,21–5x5=").stdout
+      .contains("\n3. 80: par\n")
+
+    write_file("class.csv", "Ada,99 – 9 =\nBen,9–99=\nCy,99––9=\n")
+    expect run_command("--keys 9- --count 1 --seed 1 --target 90 --mark class.csv")
+      == CommandResult { stdout: printouts.marked_90 }
+  })
+}
+
+test "an en dash is the − key in --keys, and is printed as before" with scenarios {
+  with_tool(() => {
+    expect run_command("--keys 9– --count 1 --seed 1 --target 90 --out nines")
+      == CommandResult { stdout: printouts.chosen_90 }
+  })
+}
+
 test "a sheet of two pages, on a calculator that the seed chose, is marked in order"
     with scenarios {
   with_tool(() => {

@@ -417,3 +417,35 @@ pub const quoted_cells = """
   2. 11: 1 par, 0 over, 0 wrong, 1 blank
 
   """
+
+pub const chosen_90 = """
+  The Broken Calculator
+  Working keys: 9 − =
+  Display: 0 to 999
+
+  1. Make 90, par 5 (overshoots to 99)
+     press      9    9    −    9    =
+     display    9   99   99    9   90
+
+  To make it again: --keys 9- --digits 3 --count 1 --max-par 10 --seed 1 --target 90
+
+  """
+
+pub const marked_90 = """
+  The Broken Calculator
+  Working keys: 9 − =
+  Display: 0 to 999
+
+  Ada: 2 of 2
+  1. 90: par
+
+  Ben: 0 of 2
+  1. 90: press 5: 9 − 99 is negative
+
+  Cy: 0 of 2
+  1. 90: press 4: − is out of place
+
+  Class of 3
+  1. 90: 1 par, 0 over, 2 wrong, 0 blank
+
+  """
