@@ -10,7 +10,7 @@ import subprocess
 from fractions import Fraction
 
 OPERATORS = {"+": operator.add, "−": operator.sub, "×": operator.mul, "÷": Fraction}
-SPELLINGS = {"-": "−", "x": "×", "X": "×", "*": "×", "/": "÷"}
+SPELLINGS = {"-": "−", "\N{EN DASH}": "−", "x": "×", "X": "×", "*": "×", "/": "÷"}
 DIGITS = "0123456789"
 KINDS = ["par", "over", "wrong", "blank"]
 rng = random.Random(1)
