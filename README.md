@@ -47,7 +47,8 @@ minute with `--digits 4`.
 ## Marking a sheet
 
 Put the answers in a spreadsheet with no heading, and save it as CSV in UTF-8. Each row is a pupil's
-name, and then their answers in the sheet's order, spelled as for `--keys`. Spaces are ignored.
+name, and then their answers in the sheet's order, spelled as for `--keys`. Spaces are ignored,
+and the en dash (–) that a word processor makes of a hyphen is the − key too.
 
     Ada,7/7=,7=77/7=
     Ben,,7/77=

@@ -10,7 +10,7 @@ pub table KeysProblem | message: LogLine {
 pub fn read_button(letter: Char) -> Button? {
   match letter {
     '+' => :operator(:add)
-    '-' | '−' => :operator(:subtract)
+    '-' | '−' | '–' => :operator(:subtract)  // A hyphen, a minus sign or an en dash.
     'x' | 'X' | '*' | '×' => :operator(:multiply)
     '/' | '÷' => :operator(:divide)
     '=' => :equals
