@@ -170,8 +170,9 @@ out a crash: indexes and sums that the compiler can't prove safe are checked at 
   makes it, so slow/margins.py measures that in Chromium. The pages ask for Helvetica or Arial.
 - That the built program's pages and printed answers agree. test/pages.py replays every solution on
   its own calculator, and checks each hint and explanation against it.
-- Reading a file of answers, including which key each character stands for, and which line a refusal
-  gives.
+- Reading a file of answers: that it's refused or else each row with a name is one pupil, in order,
+  that its line ends change nothing, and which line a refusal gives. Garbled files are compared with
+  a slow, separate reader. Which key a character stands for is tried on all of Unicode.
 - That marking uses the sheet that the same options print, and changes no file. The compiler checks
   that the code that reads, marks and prints the answers can't write to one.
 - Matching answers to targets, each pupil's total, the class's counts and the words of each verdict.

@@ -112,6 +112,97 @@ test "however a file is garbled, a pupil has a name and no answer too many" (pie
     and pupils.all(pupil => not pupil.name.is_blank() and pupil.answers.size <= 2)
 }
 
+fn without_line_end(text: Str) -> Str? {
+  text.strip_prefix("\r\n") else text.strip_prefix("\r") else text.strip_prefix("\n")
+}
+
+// Returns the cell that the text starts with, and the text after it. It's none if a quote is wrong.
+fn first_cell(text: Str) -> (Text, Str)? {
+  opened = text.trim_start_chars(ascii_set(" \t")).strip_prefix("\"") else {
+    end = text.find_in(ascii_set(",\r\n")) else text.size
+    return if text[..end].has('"') { none } else { (copy text[..end], text[end..]) }
+  }
+
+  var cell = "", rest = opened
+  loop {
+    if rest.strip_prefix("\"\"") is some(after) {
+      (cell, rest) = (cell + "\"", after)
+    } else if rest.strip_prefix("\"") is some(after) {
+      return (cell, after.trim_start_chars(ascii_set(" \t")))
+    } else if without_line_end(rest) is some(after) {
+      (cell, rest) = (cell + "\n", after)
+    } else {
+      letter = try rest.char_list().first()
+      (cell, rest) = (cell + "{letter}", rest[letter.utf8_size()..])
+    }
+  }
+}
+
+// What class_in should give, from the rules in NOTES.md and without the csv library.
+fn slow_class_in(file: Str) -> List<Text> {
+  var rest = file.trim_prefix("\u{feff}"), line = 1, pupils = List<Text>()
+  while not rest.is_empty() {
+    var cells = List<Text>()
+    loop {
+      (cell, after) = first_cell(rest) else fail Problem.bad_quoting(line)
+      if cell.contains("\n") and cell.contains(",") { fail Problem.bad_quoting(line) }
+      cells.push(cell)
+      rest = after
+      rest = rest.strip_prefix(",") else break
+    }
+
+    if not rest.is_empty() {
+      rest = without_line_end(rest) else fail Problem.bad_quoting(line)
+    }
+
+    trimmed = cells.map(cell => unicode.trim(cell)) + ["", ""]
+    if trimmed.any(cell => cell.contains(";") or cell.contains("\t")) {
+      fail Problem.wrong_separator(line)
+    }
+
+    if trimmed.any(cell => cell != "") {
+      if trimmed[0].is_blank() { fail Problem.no_name(line) }
+      if trimmed[3..].any(cell => cell != "") { fail Problem.extra_answer(line) }
+      presses = "{trimmed[1]}|{trimmed[2]}".char_list().filter(letter => not letter.is_space())
+      pupils.push("{trimmed[0]}|{spelled(presses)}")
+    }
+
+    line += 1 + cells.sum(cell => cell.count("\n"))
+  }
+
+  if pupils.is_empty() { fail Problem.no_pupils }
+  pupils
+}
+
+fn expect_same_as_slow(file: Str) {
+  expected = slow_class_in(file) catch problem {
+    expect (file, refusal(file)) == (file, some(problem))
+    return
+  }
+
+  expect (file, class_in(file)) == (file, expected)
+}
+
+test "every file of up to five pieces is read or refused as a slow reader says" {
+  var files: List<Text> = [""]
+  for _ in 0..5 {
+    files = files.flat_map(file => garbles.map(piece => file + piece))
+    for file in files { expect_same_as_slow(file) }
+  }
+}
+
+test "a longer file is read or refused as a slow reader says" (
+  cells: List<(List<Piece>, Bool, LineEnd?)>,
+) {
+  var file = ""
+  for (pieces, is_quoted, end) in cells {
+    cell = pieces.first_items(3).map(piece => garbles[piece]).join("")
+    file += if is_quoted { "\"{cell}\"" } else { cell }
+    file += if end is some(at) { line_ends[at] + "Ben," } else { "," }
+    expect_same_as_slow("Ada,{file}")
+  }
+}
+
 // These make good rows, each kind of faulty one, and quotes that run over several lines.
 const sample_lines: List<Text> = ["Ada", "Ben,7,77", "", " ", ",7", "Cy,7,7,7", "\"Dee", "7\",7"]
 
