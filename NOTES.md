@@ -51,7 +51,7 @@
 - A random calculator keeps two or three digits and three operators, or two digits and all four. If
   it has too few puzzles, or can't set `--target`, another is tried, until all 705 have been. A sheet
   is never padded with plain targets.
-- An en dash is one more way to spell the − key, in answers and in `--keys`. It's never printed so.
+- An en dash is one more way to spell the − key, in answers and in `--keys`.
 - If the only operator in `--keys` is + or ×, the refusal says that this alone makes no puzzles. With
   `--target`, that's given as the reason why it can't be set.
 - A sheet prefers targets that differ in par, trick, opening and size, and lists them by rising par.

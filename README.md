@@ -78,6 +78,7 @@ After the key's three heading lines, that prints:
     2. 11: 0 par, 1 over, 1 wrong, 0 blank
 
 Only the display after an answer's last press counts, so it may end with an operator in place of =.
+An answer is presses only, so `55x5=275` is wrong: the 275 is taken as three more presses.
 
 | Verdict | When | Points |
 |-|-|-|
