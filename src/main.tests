@@ -6,7 +6,20 @@ import ./puzzles
 import ./reader
 import ./svg { Area }
 
-fn with_tool(scene: fn()) { scenarios.run(main, autostart: false, scene) }
+pub fn with_tool(scene: fn()) { scenarios.run(main, autostart: false, scene) }
+
+// Each page in a folder, by its file's name. Drafts are left out.
+pub fn saved_pages(folder: Str) -> Map<Text, Text> {
+  var pages = Map<Text, Text>()
+  for path in main_host().edit_disk(disk => disk.files.keys()) {
+    if path.strip_prefix("{folder}/") is some(name) and name.ends_with(".svg") {
+      pages[name] = read_file(path) else panic("not text")
+    }
+  }
+
+  if pages.is_empty() { panic("nothing was saved") }
+  pages
+}
 
 test "it prints each solution with the display after every press" with scenarios {
   expected = """
@@ -131,17 +144,6 @@ test "a refusal blames + or × alone just when that's the cause, and otherwise c
   with_tool(() => {
     expect run_command("--keys {notation.write_keys(keys)} --digits 2 -n 99 --max-par 1000")
       == CommandResult { exit_code: 1, stderr: if is_alone { alone } else { too_few } }
-  })
-}
-
-test "--out saves both pages, and still prints the answers" with scenarios {
-  with_tool(() => {
-    expect run_command("-s 1 --out week/one") == run_command("-s 1")
-    expect read_file("week/one/worksheet.svg") is some(page) and page.contains("Hint:")
-    expect read_file("week/one/key.svg") is some(key) and key.contains("Answer key")
-
-    expect run_command("-s 1 --out week/one --no-hints").exit_code == 0
-    expect read_file("week/one/worksheet.svg") is some(bare) and not bare.contains("Hint:")
   })
 }
 
@@ -274,97 +276,6 @@ fn fits_paper(page: Str, is_letter: Bool) -> Bool {
     and marks[1..].all(mark => reader.is_inside(mark.area, printable))
 }
 
-test "it says so if the pages can't be saved" with scenarios {
-  with_tool(() => {
-    write_file("taken", "a file, not a folder")
-    expect run_command("-s 1 --out taken") is CommandResult { exit_code: 3, stdout: "", .. }
-  })
-}
-
-fn saved_pages(folder: Str) -> (Text?, Text?) {
-  (read_file("{folder}/worksheet.svg"), read_file("{folder}/key.svg"))
-}
-
-test "if there's no room for the new key, both of the old pages stay" with scenarios {
-  with_tool(() => {
-    expect run_command("-s 1 --out week").exit_code == 0
-    before = saved_pages("week")
-
-    // A worksheet takes about 20 KB, and a key about 36 KB.
-    main_host().edit_disk(disk => disk.free_bytes = 25_000)
-    outcome = run_command("-s 2 --out week")
-    expect outcome.exit_code == 3 and outcome.stderr.contains("key.svg")
-    expect saved_pages("week") == before
-  })
-}
-
-const first_sheet = "--keys 37+x --digits 2 -n 1 -s 1"
-const second_sheet = "--keys 29-x --digits 2 -n 1 -s 1"
-
-test "whatever fails, a saved worksheet has its own key beside it" with scenarios {
-  with_tool(() => {
-    expect run_command("{second_sheet} --out undisturbed").exit_code == 0
-    expect run_command("{first_sheet} --out week").exit_code == 0
-    before = saved_pages("week")
-    wanted = saved_pages("undisturbed")
-
-    outcome = simulate(() => run_command("{second_sheet} --out week"))
-    left = saved_pages("week")
-    expect left == before or left == wanted or left == (none, before.1) or left == (none, wanted.1)
-    if outcome.exit_code == 0 { expect left == wanted }
-
-    // Running it again finishes the job.
-    expect run_command("{second_sheet} --out week").exit_code == 0
-    expect saved_pages("week") == wanted
-  })
-}
-
-const three_pages = "--keys 37+-x/ --digits 2 -n 20 -s 1"
-const two_pages = "--keys 29+-x/ --digits 2 -n 9 -s 2"
-
-// The worksheet and the key of each of the first three pages.
-fn three_saved_pages(folder: Str) -> List<(Text?, Text?)> {
-  [".svg", "-page-2.svg", "-page-3.svg"].map(ending => {
-    (read_file("{folder}/worksheet{ending}"), read_file("{folder}/key{ending}"))
-  })
-}
-
-// Each page is the same as in the whole sheet, or is missing, or has just its key.
-fn is_part_of(part: [(Text?, Text?)], whole: [(Text?, Text?)]) -> Bool {
-  [0, 1, 2].all(at => [whole[at], (none, none), (none, whole[at].1)].has(part[at]))
-}
-
-test "whatever fails, the pages that are left are of one sheet, and have their keys"
-    with scenarios {
-  (old_sheet, new_sheet) = each((three_pages, two_pages), (two_pages, three_pages))
-  with_tool(() => {
-    expect run_command("{new_sheet} --out undisturbed").exit_code == 0
-    expect run_command("{old_sheet} --out week").exit_code == 0
-    before = three_saved_pages("week")
-    wanted = three_saved_pages("undisturbed")
-
-    outcome = simulate(() => run_command("{new_sheet} --out week"))
-    left = three_saved_pages("week")
-    expect is_part_of(left, before) or is_part_of(left, wanted)
-    if outcome.exit_code == 0 { expect left == wanted }
-
-    expect run_command("{new_sheet} --out week").exit_code == 0
-    expect three_saved_pages("week") == wanted
-  })
-}
-
-test "two runs with several pages each don't mix them" with scenarios {
-  with_tool(() => {
-    scenarios.check_concurrent("{three_pages} --out week", "{two_pages} --out week")
-  })
-}
-
-test "two runs that save to one folder don't mix their pages" with scenarios {
-  with_tool(() => {
-    scenarios.check_concurrent("{first_sheet} --out week", "{second_sheet} --out week")
-  })
-}
-
 test "--target puts that number on the sheet, in its place" with scenarios {
   (options, printed) = each(
     ("--keys 125-x/ --count 1 --seed 3 --target 180", printouts.chosen_180),
@@ -421,7 +332,7 @@ test "a target that can't be set is refused before all else, and the old pages s
     ("--digits 2 --max-par 4 --count 50 --seed 1", 97),
   )
   with_tool(() => {
-    expect run_command("{first_sheet} --out week").exit_code == 0
+    expect run_command("--keys 37+x --digits 2 -n 1 -s 1 --out week").exit_code == 0
     before = saved_pages("week")
     outcome = run_command("{options} --target {target} --out week")
     expect outcome is CommandResult { exit_code: 1, stdout: "", .. }
