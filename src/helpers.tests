@@ -2,6 +2,8 @@ import ./calculator { Button, Calculator, Number }
 import ./notation
 import ./puzzles { Puzzle }
 
+pub type NarrowTarget = Int where 1 <= it <= 99
+
 pub fn buttons(text: Str) -> List<Button> {
   text.char_list().map(letter => notation.read_button(letter) else panic("not a key"))
 }

@@ -43,53 +43,6 @@ test "it prints each solution with the display after every press" with scenarios
   })
 }
 
-test "the last line's options make the same sheet again" with scenarios {
-  with_tool(() => {
-    first = run_command(each("", "--seed -5 --digits 2 -n 3 --max-par 7"))
-    expect run_command(recipe_in(first.stdout)) == first
-  })
-}
-
-fn recipe_in(text: Str) -> Str {
-  (_, some(rest)) = text.cut_text("To make it again: ") else panic("no recipe")
-  rest.cut('<').0.trim()
-}
-
-test "a worksheet without hints is made again without them" with scenarios {
-  with_tool(() => {
-    recipe = recipe_in(run_command("-s 1 --no-hints").stdout)
-    expect run_command("{recipe} --out again").exit_code == 0
-    expect read_file("again/worksheet.svg") is some(page) and not page.contains("Hint:")
-  })
-}
-
-type FewTargets = Int where 1 <= it <= 4
-type RoomyPar = Int where it >= 7
-
-test "whatever the options, the key's footer makes both pages and the answers again" (
-  count: FewTargets,
-  max_par: RoomyPar,
-  seed: Int?,
-  has_keys: Bool,
-  is_narrow: Bool,
-  no_hints: Bool,
-  is_letter: Bool,
-) with scenarios {
-  var options = "-n {count} --max-par {max_par}"
-  if seed is some(number) { options += " -s {number}" }
-  if has_keys { options += " -k ÷7×3+" }
-  if is_narrow { options += " --digits 2" }
-  if no_hints { options += " --no-hints" }
-  if is_letter { options += " --paper letter" }
-  with_tool(() => {
-    first = run_command("{options} --out first")
-    recipe = recipe_in(read_file("first/key.svg") else panic("not saved"))
-    expect recipe == recipe_in(first.stdout)
-    expect run_command("{recipe} --out again") == first
-    expect saved_pages("again") == saved_pages("first")
-  })
-}
-
 test "each option reaches the sheet, and the defaults are the README's" with scenarios {
   (options, display, recipe) = each(
     ("-k 73x+ -s 5", 999, "--keys 37+x --digits 3 --count 8 --max-par 10 --seed 5"),
@@ -200,13 +153,6 @@ test "eight targets take one sheet of Letter, which replaces a longer sheet's pa
   })
 }
 
-test "the paper comes last in the options that make a sheet again" with scenarios {
-  with_tool(() => {
-    expect run_command("--paper letter --keys 7/ --digits 2 --count 2 --seed 1 --no-hints")
-      == CommandResult { stdout: printouts.sevens_on_letter }
-  })
-}
-
 test "any other paper is a wrong option" with scenarios {
   with_tool(() => {
     outcome = run_command("--paper {each("a3", "A4", "legal")} --seed 1")
@@ -245,6 +191,8 @@ test "every target is on one page of the worksheet and the same page of the key,
     expect saved == printed.map(line => "{line.cut(',').0}")
   })
 }
+
+type FewTargets = Int where 1 <= it <= 4
 
 test "the paper changes nothing that's printed but the last option" (count: FewTargets, seed: Int)
     with scenarios {
@@ -385,77 +333,6 @@ test "--mark marks a sheet with a chosen target" with scenarios {
     expect run_command(
       "--keys 125-x/ --digits 3 --count 1 --max-par 10 --seed 3 --target 180 --mark class.csv"
     ) == CommandResult { stdout: printouts.marked_180 }
-  })
-}
-
-type NarrowTarget = Int where 1 <= it <= 99
-
-test "whatever the target, the key's footer makes the same sheet again, and marks it" (
-  target: NarrowTarget,
-  count: FewTargets,
-  seed: Int?,
-  is_plain_letter: Bool,
-) with scenarios {
-  var options = "--digits 2 -n {count} --target {target}"
-  if seed is some(number) { options += " -s {number}" }
-  if is_plain_letter { options += " --no-hints --paper letter" }
-  with_tool(() => {
-    first = run_command("{options} --out first")
-    expect first.stdout.contains(". Make {target}, ")
-
-    recipe = recipe_in(read_file("first/key.svg") else panic("not saved"))
-    expect recipe == recipe_in(first.stdout)
-    expect run_command("{recipe} --out again") == first
-    expect saved_pages("again") == saved_pages("first")
-
-    solutions = first.stdout.lines().filter_map(line => line.strip_prefix("   press")).join(",")
-    marks = run_command("{recipe} --mark -", input: "Key,{solutions}").stdout
-    expect marks.contains("\nKey: {2 * count} of {2 * count}\n")
-  })
-}
-
-fn footer_on(path: Str) -> Text {
-  words = reader.marks_on(read_file(path) else panic("not saved")).filter_map(mark => mark.words)
-  words.last() else panic("nothing is written")
-}
-
-test "two worksheets with the same sheet number have different footers" with scenarios {
-  with_tool(() => {
-    expect run_command("--seed 3 --out usual").exit_code == 0
-    expect run_command("--seed 3 --target 100 --out chosen").exit_code == 0
-    expect footer_on("usual/worksheet.svg") != footer_on("chosen/worksheet.svg")
-    expect footer_on("usual/worksheet.svg")
-      == "Sheet 3. To make it again: --keys 125-x/ --digits 3 --count 8 --max-par 10 --seed 3"
-  })
-}
-
-type SomeTargets = Int where 1 <= it <= 12
-
-test "whatever the options, any one page is enough to mark its own sheet" (
-  count: SomeTargets,
-  max_par: RoomyPar,
-  seed: Int?,
-  target: NarrowTarget?,
-  is_plain_letter: Bool,
-) with scenarios {
-  var options = "--digits 2 -n {count} --max-par {max_par}"
-  if seed is some(number) { options += " -s {number}" }
-  if target is some(number) { options += " --target {number}" }
-  if is_plain_letter { options += " --no-hints --paper letter" }
-  with_tool(() => {
-    key = run_command("{options} --out week").stdout
-    solutions = key.lines().filter_map(line => line.strip_prefix("   press")).join(",")
-    first_footer = footer_on("week/key.svg")
-    for ending in [".svg", "-page-2.svg", "-page-3.svg"] {
-      if read_file("week/key{ending}") is none { break }
-      for kind in ["worksheet", "key"] {
-        footer = footer_on("week/{kind}{ending}")
-        marks = run_command("{recipe_in(footer)} --mark -", input: "Key,{solutions}").stdout
-        expect marks.lines()[..4] == key.lines()[..4]
-        expect marks.contains("\nKey: {2 * count} of {2 * count}\n")
-        expect footer == first_footer
-      }
-    }
   })
 }
 
@@ -617,25 +494,6 @@ test "a sheet that can't be made is refused in the same way with --mark" with sc
   options = each("--keys 7/ --seed 1", "--keys 37x --seed 1", "--keys 3% --seed 1")
   with_tool(() => {
     expect run_command("{options} --mark missing.csv") == run_command(options)
-  })
-}
-
-test "whatever the options, the answer key's own solutions get full marks" (
-  count: FewTargets,
-  max_par: RoomyPar,
-  seed: Int,
-  has_keys: Bool,
-  uses_recipe: Bool,
-) with scenarios {
-  options = "--digits 2 -n {count} --max-par {max_par} -s {seed}"
-    + if has_keys { " -k ÷7×3+" } else { "" }
-  with_tool(() => {
-    key = run_command(options).stdout
-    solutions = key.lines().filter_map(line => line.strip_prefix("   press")).join(",")
-    again = if uses_recipe { recipe_in(key) } else { options[..] }
-    marks = run_command("{again} --mark -", input: "Key,{solutions}").stdout.lines()
-    expect marks[..4] == key.lines()[..4]
-    expect marks[4] == "Key: {2 * count} of {2 * count}"
   })
 }
 

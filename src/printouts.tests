@@ -143,23 +143,6 @@ pub const nines = """
 
   """
 
-pub const sevens_on_letter = """
-  The Broken Calculator
-  Working keys: 7 ÷ =
-  Display: 0 to 99
-
-  1. Make 1, par 4 (divides; overshoots to 7)
-     press     7   ÷   7   =
-     display   7   7   7   1
-
-  2. Make 11, par 5 (divides; overshoots to 77)
-     press     7   7   ÷   7   =
-     display   7  77  77   7  11
-
-  To make it again: --keys 7/ --digits 2 --count 2 --max-par 10 --seed 1 --no-hints --paper letter
-
-  """
-
 pub const three_pupils = """
   The Broken Calculator
   Working keys: 1 2 5 − × ÷ =

@@ -1,4 +1,4 @@
-import ./helpers { with_keys }
+import ./helpers { NarrowTarget, with_keys }
 
 fn usual(seed: Int) -> Request { Request { seed, count: 8, max_par: 10 } }
 
@@ -79,8 +79,6 @@ test "a sheet with a chosen target still mixes its tricks and its pars" {
   expect Set.of(sheet.puzzles.map(puzzle => puzzle.hint())).size == 3
   expect Set.of(sheet.puzzles.map(puzzle => puzzle.par())).size >= 4
 }
-
-type NarrowTarget = Int where 1 <= it <= 99
 
 test "a seed keeps its calculator just when that can set the target" (
   seed: Int,
