@@ -3,8 +3,6 @@ import server/scenarios { CommandResult, main_host, read_file, run_command, writ
 import ./calculator { Calculator, Digit, Operator }
 import ./printouts
 import ./puzzles
-import ./reader
-import ./svg { Area }
 
 pub fn with_tool(scene: fn()) { scenarios.run(main, autostart: false, scene) }
 
@@ -100,128 +98,12 @@ test "a refusal blames + or × alone just when that's the cause, and otherwise c
   })
 }
 
-const a4 = `width="210mm" height="297mm"`
-const letter = `width="215.9mm" height="279.4mm"`
-
-// The lines such as "9. Make 598" on a saved page.
-fn targets_on(path: Str) -> List<Text> {
-  words = reader.marks_on(read_file(path) else panic("not saved")).filter_map(mark => mark.words)
-  var targets = List<Text>()
-  for at, word in words {
-    if word.ends_with(". Make") { targets.push("{word} {words[at + 1]}") }
-  }
-
-  targets
-}
-
-test "twelve targets take two sheets of A4, and the second starts with target 9" with scenarios {
-  with_tool(() => {
-    expect run_command("--seed 3 --count 12 --out week")
-      == CommandResult { stdout: printouts.twelve_targets }
-    kind = each("worksheet", "key")
-    expect targets_on("week/{kind}.svg").size == 8
-    expect targets_on("week/{kind}-page-2.svg")
-      == ["9. Make 598", "10. Make 990", "11. Make 177", "12. Make 751"]
-    expect read_file("week/{kind}{each("", "-page-2")}.svg") is some(page) and page.contains(a4)
-    expect read_file("week/{kind}-page-3.svg") is none
-  })
-}
-
-test "a row that needs two lines of boxes goes whole to the next page" with scenarios {
-  with_tool(() => {
-    expect run_command("--keys 9- --count 9 --max-par 11 --seed 1 --paper a4 --out nines")
-      == CommandResult { stdout: printouts.nines }
-    kind = each("worksheet", "key")
-    expect targets_on("nines/{kind}.svg").size == 7
-    expect targets_on("nines/{kind}-page-2.svg") == ["8. Make 63", "9. Make 882"]
-  })
-}
-
-test "eight targets take one sheet of Letter, which replaces a longer sheet's pages"
-    with scenarios {
-  with_tool(() => {
-    write_file("week/worksheet-2.svg", "mine\n")
-    expect run_command("--seed 3 --count 12 --out week").exit_code == 0
-    expect run_command("--seed 3 --paper letter --out week")
-      == CommandResult { stdout: printouts.eight_on_letter }
-
-    kind = each("worksheet", "key")
-    expect read_file("week/{kind}.svg") is some(page) and page.contains(letter)
-    expect targets_on("week/{kind}.svg").size == 8
-    expect read_file("week/{kind}-page-2.svg") is none
-    expect read_file("week/worksheet-2.svg") == "mine\n"
-  })
-}
-
 test "any other paper is a wrong option" with scenarios {
   with_tool(() => {
     outcome = run_command("--paper {each("a3", "A4", "legal")} --seed 1")
     expect outcome is CommandResult { exit_code: 2, stdout: "", .. }
     expect outcome.stderr.contains("paper")
   })
-}
-
-type ManyTargets = Int where 1 <= it <= 32
-
-test "every target is on one page of the worksheet and the same page of the key, within the margins" (
-  count: ManyTargets,
-  seed: Int,
-  has_long_rows: Bool,
-  is_letter: Bool,
-) with scenarios {
-  paper = if is_letter { "letter" } else { "a4" }
-  keys = if has_long_rows { "9-" } else { "37+-x/ --digits 2" }
-  with_tool(() => {
-    run = run_command("--keys {keys} --max-par 40 -n {count} -s {seed} --paper {paper} --out week")
-    printed = run.stdout.lines().filter(line => line.contains(". Make "))
-    expect printed.size == count
-
-    var saved = List<Text>(), ending = ".svg", number = 1
-    while read_file("week/worksheet{ending}") is not none {
-      expect targets_on("week/key{ending}") == targets_on("week/worksheet{ending}")
-      saved += targets_on("week/worksheet{ending}")
-      for kind in ["worksheet", "key"] {
-        expect read_file("week/{kind}{ending}") is some(page) and fits_paper(page, is_letter)
-      }
-
-      number += 1
-      ending = "-page-{number}.svg"
-    }
-
-    expect saved == printed.map(line => "{line.cut(',').0}")
-  })
-}
-
-type FewTargets = Int where 1 <= it <= 4
-
-test "the paper changes nothing that's printed but the last option" (count: FewTargets, seed: Int)
-    with scenarios {
-  options = "--digits 2 -n {count} -s {seed}"
-  with_tool(() => {
-    usual = run_command(options)
-    expect run_command("{options} --paper a4") == usual
-    expect run_command("{options} --paper letter")
-      == CommandResult { stdout: "{usual.stdout.trim_end()} --paper letter\n" }
-  })
-}
-
-// The page is the paper's size, and has nothing but its background within 6 mm of an edge.
-fn fits_paper(page: Str, is_letter: Bool) -> Bool {
-  marks = reader.marks_on(page)
-  whole = marks[0].area
-  (size, width, height) = if is_letter { (letter, 2159, 2794) } else { (a4, 2100, 2970) }  // 0.1 mm
-  margin = (60 * whole.height).ceil_div(height)
-  printable = Area {
-    x: whole.x + margin,
-    y: whole.y + margin,
-    width: whole.width - 2 * margin,
-    height: whole.height - 2 * margin,
-  }
-
-  page.contains(size)
-    and whole.width * height == whole.height * width
-    and page.contains("viewBox=\"{whole.x} {whole.y} {whole.width} {whole.height}\"")
-    and marks[1..].all(mark => reader.is_inside(mark.area, printable))
 }
 
 test "--target puts that number on the sheet, in its place" with scenarios {

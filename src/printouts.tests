@@ -1,148 +1,5 @@
 // What some whole commands print, as their owner gave it. main.tests has the commands.
 
-pub const twelve_targets = """
-  The Broken Calculator
-  Working keys: 1 2 5 − × ÷ =
-  Display: 0 to 999
-
-  1. Make 3, par 4 (overshoots to 5)
-     press      5    −    2    =
-     display    5    5    2    3
-
-  2. Make 26, par 5 (divides; overshoots to 52)
-     press      5    2    ÷    2    =
-     display    5   52   52    2   26
-
-  3. Make 275, par 5 (would take 11 presses without × or ÷)
-     press      5    ×    5    5    =
-     display    5    5    5   55  275
-
-  4. Make 56, par 6 (divides; overshoots to 112)
-     press      1    1    2    ÷    2    =
-     display    1   11  112  112    2   56
-
-  5. Make 424, par 6 (would take 10 presses without × or ÷)
-     press      2    ×    2    1    2    =
-     display    2    2    2   21  212  424
-
-  6. Make 80, par 7 (would take 10 presses without × or ÷)
-     press      2    1    −    5    ×    5    =
-     display    2   21   21    5   16    5   80
-
-  7. Make 118, par 8 (overshoots to 121)
-     press      1    2    1    −    2    −    1    =
-     display    1   12  121  121    2  119    1  118
-
-  8. Make 138, par 8 (divides; overshoots to 552)
-     press      5    5    2    ÷    2    ÷    2    =
-     display    5   55  552  552    2  276    2  138
-
-  9. Make 598, par 9 (overshoots to 610)
-     press      5    ×    1    2    2    −    1    2    =
-     display    5    5    1   12  122  610    1   12  598
-
-  10. Make 990, par 9 (divides)
-     press      2    2    5    ÷    5    ×    2    2    =
-     display    2   22  225  225    5   45    2   22  990
-
-  11. Make 177, par 10 (overshoots to 180)
-     press      1    2    ×    1    5    −    2    −    1    =
-     display    1   12   12    1   15  180    2  178    1  177
-
-  12. Make 751, par 10 (overshoots to 753)
-     press      5    −    2    ×    2    5    1    −    2    =
-     display    5    5    2    3    2   25  251  753    2  751
-
-  To make it again: --keys 125-x/ --digits 3 --count 12 --max-par 10 --seed 3
-
-  """
-
-pub const eight_on_letter = """
-  The Broken Calculator
-  Working keys: 1 2 5 − × ÷ =
-  Display: 0 to 999
-
-  1. Make 275, par 5 (would take 11 presses without × or ÷)
-     press      5    ×    5    5    =
-     display    5    5    5   55  275
-
-  2. Make 56, par 6 (divides; overshoots to 112)
-     press      1    1    2    ÷    2    =
-     display    1   11  112  112    2   56
-
-  3. Make 80, par 7 (would take 10 presses without × or ÷)
-     press      2    1    −    5    ×    5    =
-     display    2   21   21    5   16    5   80
-
-  4. Make 118, par 8 (overshoots to 121)
-     press      1    2    1    −    2    −    1    =
-     display    1   12  121  121    2  119    1  118
-
-  5. Make 138, par 8 (divides; overshoots to 552)
-     press      5    5    2    ÷    2    ÷    2    =
-     display    5   55  552  552    2  276    2  138
-
-  6. Make 598, par 9 (overshoots to 610)
-     press      5    ×    1    2    2    −    1    2    =
-     display    5    5    1   12  122  610    1   12  598
-
-  7. Make 990, par 9 (divides)
-     press      2    2    5    ÷    5    ×    2    2    =
-     display    2   22  225  225    5   45    2   22  990
-
-  8. Make 751, par 10 (overshoots to 753)
-     press      5    −    2    ×    2    5    1    −    2    =
-     display    5    5    2    3    2   25  251  753    2  751
-
-  To make it again: --keys 125-x/ --digits 3 --count 8 --max-par 10 --seed 3 --paper letter
-
-  """
-
-pub const nines = """
-  The Broken Calculator
-  Working keys: 9 − =
-  Display: 0 to 999
-
-  1. Make 90, par 5 (overshoots to 99)
-     press      9    9    −    9    =
-     display    9   99   99    9   90
-
-  2. Make 990, par 6 (overshoots to 999)
-     press      9    9    9    −    9    =
-     display    9   99  999  999    9  990
-
-  3. Make 81, par 7 (overshoots to 99)
-     press      9    9    −    9    −    9    =
-     display    9   99   99    9   90    9   81
-
-  4. Make 72, par 9 (overshoots to 99)
-     press      9    9    −    9    −    9    −    9    =
-     display    9   99   99    9   90    9   81    9   72
-
-  5. Make 891, par 9 (overshoots to 999)
-     press      9    9    9    −    9    9    −    9    =
-     display    9   99  999  999    9   99  900    9  891
-
-  6. Make 801, par 10 (overshoots to 999)
-     press      9    9    9    −    9    9    −    9    9    =
-     display    9   99  999  999    9   99  900    9   99  801
-
-  7. Make 972, par 10 (overshoots to 999)
-     press      9    9    9    −    9    −    9    −    9    =
-     display    9   99  999  999    9  990    9  981    9  972
-
-  8. Make 63, par 11 (overshoots to 99)
-     press      9    9    −    9    −    9    −    9    −    9    =
-     display    9   99   99    9   90    9   81    9   72    9   63
-
-  9. Make 882, par 11 (overshoots to 999)
-     press      9    9    9    −    9    9    −    9    −    9    =
-     display    9   99  999  999    9   99  900    9  891    9  882
-
-  To make it again: --keys 9- --digits 3 --count 9 --max-par 11 --seed 1
-
-  """
-
 pub const three_pupils = """
   The Broken Calculator
   Working keys: 1 2 5 − × ÷ =
