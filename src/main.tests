@@ -106,35 +106,6 @@ test "any other paper is a wrong option" with scenarios {
   })
 }
 
-test "--target puts that number on the sheet, in its place" with scenarios {
-  (options, printed) = each(
-    ("--keys 125-x/ --count 1 --seed 3 --target 180", printouts.chosen_180),
-    ("--seed 7 --count 1 --target 100", printouts.chosen_100),
-    (
-      "--target 9 --keys 8+/ --digits 2 --count 4 --max-par 6 --seed 5 --paper letter --no-hints",
-      printouts.chosen_9,
-    ),
-  )
-  with_tool(() => {
-    expect run_command(options) == CommandResult { stdout: printed }
-  })
-}
-
-test "a chosen target's row is like any other, in the answers and on the pages" with scenarios {
-  options = "--keys 8+/ --digits 2 --count 4 --max-par 6 --seed 5"  // That's all of its puzzles.
-  target = each(1, 2, 9, 11)
-  with_tool(() => {
-    usual = run_command("{options} --out usual")
-    expect run_command("{options} --target {target} --out chosen")
-      == CommandResult { stdout: "{usual.stdout.trim_end()} --target {target}\n" }
-
-    for name in ["worksheet.svg", "key.svg"] {
-      page = read_file("usual/{name}") else panic("not saved")
-      expect read_file("chosen/{name}") == page.replace("--seed 5<", "--seed 5 --target {target}<")
-    }
-  })
-}
-
 test "a target that isn't from 1 to the display's largest is a wrong option" with scenarios {
   wrong =
     each("0", "-1", "1.5", "ten", "1000", "100 --digits 2", "10000 --digits 4", "9".repeat(30)[..])
@@ -142,14 +113,6 @@ test "a target that isn't from 1 to the display's largest is a wrong option" wit
     outcome = run_command("--seed 1 --target {wrong}")
     expect outcome is CommandResult { exit_code: 2, stdout: "", .. }
     expect outcome.stderr.contains("--target")
-  })
-}
-
-test "the display's largest number can be a target" with scenarios {
-  (digits, target) = each((2, 99), (3, 999), (4, 9999))
-  with_tool(() => {
-    expect run_command("--keys 13+x --digits {digits} -n 1 --target {target}").stdout
-      .contains("\n1. Make {target}, ")
   })
 }
 

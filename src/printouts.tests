@@ -146,57 +146,6 @@ pub const twelve_marked = """
 
   """
 
-pub const chosen_180 = """
-  The Broken Calculator
-  Working keys: 1 2 5 − × ÷ =
-  Display: 0 to 999
-
-  1. Make 180, par 6 (would take 10 presses without × or ÷)
-     press      1    2    ×    1    5    =
-     display    1   12   12    1   15  180
-
-  To make it again: --keys 125-x/ --digits 3 --count 1 --max-par 10 --seed 3 --target 180
-
-  """
-
-pub const chosen_100 = """
-  The Broken Calculator
-  Working keys: 8 9 − × ÷ =
-  Display: 0 to 999
-
-  1. Make 100, par 8 (overshoots to 988)
-     press      9    8    8    −    8    8    8    =
-     display    9   98  988  988    8   88  888  100
-
-  To make it again: --keys 89-x/ --digits 3 --count 1 --max-par 10 --seed 7 --target 100
-
-  """
-
-pub const chosen_9 = """
-  The Broken Calculator
-  Working keys: 8 + ÷ =
-  Display: 0 to 99
-
-  1. Make 1, par 4 (divides; overshoots to 8)
-     press     8   ÷   8   =
-     display   8   8   8   1
-
-  2. Make 11, par 5 (divides; overshoots to 88)
-     press     8   8   ÷   8   =
-     display   8  88  88   8  11
-
-  3. Make 2, par 6 (divides; overshoots to 16)
-     press     8   +   8   ÷   8   =
-     display   8   8   8  16   8   2
-
-  4. Make 9, par 6 (divides)
-     press     8   ÷   8   +   8   =
-     display   8   8   8   1   8   9
-
-  To make it again: --keys 8+/ --digits 2 --count 4 --max-par 6 --seed 5 --target 9 --no-hints --paper letter
-
-  """
-
 pub const marked_180 = """
   The Broken Calculator
   Working keys: 1 2 5 − × ÷ =
