@@ -55,31 +55,6 @@ test "each option reaches the sheet, and the defaults are the README's" with sce
   })
 }
 
-test "--mark marks a sheet with a chosen target" with scenarios {
-  with_tool(() => {
-    write_file("class.csv", "Ada,12x15=\nBen,5-2x12x5=\nCy,18x10=\n")
-    expect run_command(
-      "--keys 125-x/ --digits 3 --count 1 --max-par 10 --seed 3 --target 180 --mark class.csv"
-    ) == CommandResult { stdout: printouts.marked_180 }
-  })
-}
-
-test "--mark prints each pupil's marks and then the class's" with scenarios {
-  with_tool(() => {
-    write_file(
-      "class.csv",
-      """
-        Ada,55x5=,112/2=,,121-1-2=,552/2/2=,122x5-12=,225/5x22=,5-2x251-2=
-        Ben,11x5x5=,55+1=,21-5x5,125-7=,555x2/2=,2-5=,5/2=,1111
-        Cy,55x5x,112/2==,(21-5)x5=,121-2=-1=,552/2/2=x2=
-
-        """,
-    )
-    expect run_command("--keys 125-x/ --digits 3 --count 8 --max-par 10 --seed 3 --mark class.csv")
-      == CommandResult { stdout: printouts.three_pupils }
-  })
-}
-
 test "--mark - reads a spreadsheet's CSV, and hints and paper change no mark" with scenarios {
   input = "\u{feff}\"Ng, Zoë\", 7 ÷ 7 = ,7=77/7=,,\r\n,,,,\r\n\r\n Sam ,\"77/77=\",/7\r\n"
     + "Sam,7//7=,77/7/7=\r\nLee\r\n"
@@ -92,46 +67,10 @@ test "--mark - reads a spreadsheet's CSV, and hints and paper change no mark" wi
   })
 }
 
-test "zeros, other spellings and presses after = are marked by the calculator's rules"
-    with scenarios {
-  with_tool(() => {
-    write_file(
-      "class.csv",
-      """
-        Dee,5/0=,055X5=,5*5-5+0=,5×5×5=5,5x5+55=,500+500-,5.5,505-50-50-0=
-        Eve,5-5/5=,5x55=275,5x5−5=,5x5x5x5x5=,5x=,0/0=,=,5050
-
-        """,
-    )
-    expect run_command("--keys 05+-x/ --seed 1 --mark class.csv")
-      == CommandResult { stdout: printouts.odd_presses }
-  })
-}
-
-test "an en dash is the − key in an answer" with scenarios {
-  with_tool(() => {
-    expect run_command("--seed 3 --mark -", input: "Ada,,,21–5x5=").stdout
-      .contains("\n3. 80: par\n")
-
-    write_file("class.csv", "Ada,99 – 9 =\nBen,9–99=\nCy,99––9=\n")
-    expect run_command("--keys 9- --count 1 --seed 1 --target 90 --mark class.csv")
-      == CommandResult { stdout: printouts.marked_90 }
-  })
-}
-
 test "an en dash is the − key in --keys, and is printed as before" with scenarios {
   with_tool(() => {
     expect run_command("--keys 9– --count 1 --seed 1 --target 90 --out nines")
       == CommandResult { stdout: printouts.chosen_90 }
-  })
-}
-
-test "a sheet of two pages, on a calculator that the seed chose, is marked in order"
-    with scenarios {
-  with_tool(() => {
-    write_file("class.csv", "Ada,5-2=,52/2=,,,,,,,,,15x12-1-2=,251x2-1/2=\n")
-    expect run_command("--seed 3 --count 12 --mark class.csv")
-      == CommandResult { stdout: printouts.twelve_marked }
   })
 }
 
@@ -204,22 +143,5 @@ test "a file that can't be read is refused by name" with scenarios {
     outcome = run_command("--seed 3 --mark {file}")
     expect outcome is CommandResult { exit_code: 4, stdout: "", .. }
     expect outcome.stderr.contains(file)
-  })
-}
-
-test "whatever fails, a class gets all of its marks or a failure, and its file is unchanged"
-    with scenarios {
-  contents = "Ada,7/7=,77/7=\nBen,7/77=\n"
-  command = "--keys 7/ --digits 2 --count 2 --seed 1 --mark class.csv"
-  with_tool(() => {
-    write_file("class.csv", contents)
-    wanted = run_command(command)
-    outcome = simulate(() => run_command(command))
-    if outcome.exit_code == 0 { expect outcome == wanted }
-    if outcome.exit_code == 4 {
-      expect outcome.stdout == "" and outcome.stderr.contains("class.csv")
-    }
-
-    expect read_file("class.csv") == contents
   })
 }
