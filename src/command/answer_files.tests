@@ -100,6 +100,32 @@ test "a cell may have a comma or a line break, and tabs at its ends" with scenar
   })
 }
 
+test "a line break in a name is printed as a space, and a control character as �" with scenarios {
+  input = "\"Ada\r\nLee\u{1b}[2J\",7\u{1b},77/7=\nBen,\",\",77/7=\n"
+  expected = """
+    The Broken Calculator
+    Working keys: 7 ÷ =
+    Display: 0 to 99
+
+    Ada Lee�[2J: 2 of 4
+    1. 1: press 2: � is not a key
+    2. 11: par
+
+    Ben: 2 of 4
+    1. 1: press 1: , is not a key
+    2. 11: par
+
+    Class of 2
+    1. 1: 0 par, 0 over, 2 wrong, 0 blank
+    2. 11: 2 par, 0 over, 0 wrong, 0 blank
+
+    """
+  with_tool(() => {
+    expect run_command("--keys 7/ --digits 2 --count 2 --seed 1 --mark -", input)
+      == CommandResult { stdout: expected }
+  })
+}
+
 test "a file that can't be read is refused by name" with scenarios {
   file = each("missing.csv", "classes", "classes/latin.csv")
   with_tool(() => {

@@ -45,10 +45,14 @@ test "--mark without --seed, or with --out, is a wrong option" with scenarios {
 }
 
 test "it says so if there are too few puzzles" with scenarios {
+  (options, found) = each(
+    ("--keys 7/", "3 of the 8"),
+    ("--digits 2 --max-par 4 --count 9 --seed 1 --target 72", "8 of the 9"),
+  )
   with_tool(() => {
-    outcome = run_command("--keys 7/")
+    outcome = run_command(options)
     expect outcome is CommandResult { exit_code: 1, stdout: "", .. }
-    expect outcome.stderr.contains("found only 3 of the 8 targets")
+    expect outcome.stderr.starts_with("broken-calculator: found only {found} targets")
   })
 }
 

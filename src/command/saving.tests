@@ -21,7 +21,9 @@ test "--out saves both pages, and still prints the answers" with scenarios {
 test "it says so if the pages can't be saved" with scenarios {
   with_tool(() => {
     write_file("taken", "a file, not a folder")
-    expect run_command("-s 1 --out taken") is CommandResult { exit_code: 3, stdout: "", .. }
+    outcome = run_command("-s 1 --out taken")
+    expect outcome is CommandResult { exit_code: 3, stdout: "", .. }
+    expect outcome.stderr.contains("taken")
   })
 }
 
