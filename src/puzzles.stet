@@ -47,10 +47,6 @@ pub type Puzzle {
   pub readonly solution: List<Button>,
   pub readonly tricks: List<Trick>,
 }
-  claim @calculator.shows(@solution, @target)
-  claim every presses: List<Button> {
-    if @calculator.shows(presses, @target) { presses.size >= @solution.size }
-  }
   claim is_best(@calculator, @solution, @target)
   claim not is_typable(@calculator, @target) and @target > 0
   claim ideas.takes_an_idea(@calculator, @target, @solution.size)
