@@ -181,20 +181,23 @@ fn Searches.tricks(self, target: Number, route: Route) -> List<Trick> {
   tricks
 }
 
-// Returns none if this target isn't a puzzle.
-fn Searches.puzzle(self, target: Number) -> Puzzle? {
+// Fails with the first thing that keeps this target from being a puzzle, whatever par is allowed.
+fn Searches.puzzle(self, target: Number) -> Puzzle {
   proved require 0 < target <= @calculator.largest
-  claim if result is some(puzzle) { puzzle.calculator == @calculator and puzzle.target == target }
+  claim if succeeds { result.calculator == @calculator and result.target == target }
   claim every max_par: Int {
-    ideas.is_puzzle(@calculator, target, max_par)
-      == (result is some(puzzle) and puzzle.solution.size <= max_par)
+    ideas.is_puzzle(@calculator, target, max_par) == (succeeds and result.solution.size <= max_par)
+  }
+
+  claim if fails Obstacle(obstacle) {
+    every max_par: Int { obstacle.is_true(@calculator, target, max_par) }
   }
 
   proof typing.typable_means_typed(@calculator, target)
-  if typing.can_type(@calculator, target) { return none }
-  route = try @shortest.solve(target)
+  if typing.can_type(@calculator, target) { fail Obstacle.typable }
+  route = @shortest.solve(target) else fail Obstacle.out_of_reach
   tricks = @tricks(target, route)
-  if tricks.is_empty() { return none }
+  if tricks.is_empty() { fail Obstacle.no_idea }
   Puzzle { calculator: @calculator, target, solution: route.presses, tricks }
 }
 
@@ -235,7 +238,8 @@ pub fn find_all(calculator: Calculator) -> List<Puzzle> {
       }
     }
 
-    if searches.puzzle(target) is some(puzzle) { puzzles.push(puzzle) }
+    puzzle = searches.puzzle(target) catch _ { continue }
+    puzzles.push(puzzle)
   }
 
   puzzles
@@ -255,25 +259,26 @@ pub Obstacle is Shown {
   }
 }
 
-// The par is blamed last, since allowing more presses only helps if nothing else is in the way.
-pub fn obstacle(calculator: Calculator, target: Number, max_par: Int) -> Obstacle? {
-  require 0 < target <= calculator.largest
-  claim match result {
-    none => ideas.is_puzzle(calculator, target, max_par)
-    some(:typable) => ideas.can_be_typed(calculator, target)
-    some(:out_of_reach) => every presses: List<Button> { not calculator.shows(presses, target) }
-    some(:no_idea) => any par: Size {
+// What a refusal says of this obstacle is so.
+pub spec fn Obstacle.is_true(self, calculator: Calculator, target: Int, max_par: Int) -> Bool {
+  match self {
+    :typable => ideas.can_be_typed(calculator, target)
+    :out_of_reach => every presses: List<Button> { not calculator.shows(presses, target) }
+    :no_idea => any par: Size {
       ideas.is_par(calculator, target, par) and not ideas.takes_an_idea(calculator, target, par)
     }
-    some(:par_too_high(par)) => par > max_par
+    :par_too_high(par) => par > max_par
       and ideas.is_par(calculator, target, par)
       and ideas.is_puzzle(calculator, target, par)
   }
+}
 
-  proof typing.typable_means_typed(calculator, target)
-  if typing.can_type(calculator, target) { return :typable }
-  searches = Searches(calculator)
-  route = searches.shortest.solve(target) else return :out_of_reach
-  if searches.tricks(target, route).is_empty() { return :no_idea }
-  if route.presses.size > max_par { :par_too_high(route.presses.size) } else { none }
+// The par is blamed last, since allowing more presses only helps if nothing else is in the way.
+pub fn obstacle(calculator: Calculator, target: Number, max_par: Int) -> Obstacle? {
+  require 0 < target <= calculator.largest
+  claim (result is none) == ideas.is_puzzle(calculator, target, max_par)
+  claim if result is some(found) { found.is_true(calculator, target, max_par) }
+
+  puzzle = Searches(calculator).puzzle(target) catch found { return found }
+  if puzzle.par() > max_par { :par_too_high(puzzle.par()) } else { none }
 }
