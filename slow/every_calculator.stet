@@ -3,7 +3,7 @@
 import cores
 import /src/calculator { Calculator, Digit, Number, Operator, most_working_keys }
 import /src/layout
-import /src/puzzles
+import /src/puzzles { Searches }
 
 // Every choice of at least one of the items.
 fn choices<T: Copy + Owned>(items: [T]) -> List<List<T>> {
@@ -32,7 +32,7 @@ fn all_calculators() -> List<Calculator> {
 
 // Returns 0 if there are no puzzles.
 fn highest_par(keys: Calculator) -> Int {
-  par = puzzles.find_all(keys).map(puzzle => puzzle.par()).max() else return 0
+  par = Searches(keys).find_all().map(puzzle => puzzle.par()).max() else return 0
   if keys.operators is [:add] | [:multiply] { panic("+ or × alone made a puzzle") }
   par
 }

@@ -1,6 +1,6 @@
 import ./calculator { Button, Calculator, Number }
 import ./notation
-import ./puzzles { Puzzle }
+import ./puzzles { Puzzle, Searches }
 
 pub type NarrowTarget = Int where 1 <= it <= 99
 
@@ -19,5 +19,5 @@ pub fn with_keys(text: Str, largest: Number = 999) -> Calculator {
 }
 
 pub fn puzzle_for(keys: Str, target: Int) -> Puzzle? {
-  puzzles.find_all(with_keys(keys)).first_where(puzzle => puzzle.target == target)
+  Searches(with_keys(keys)).find_all().first_where(puzzle => puzzle.target == target)
 }

@@ -4,7 +4,7 @@ import ./answers
 import ./calculator { Number }
 import ./notation
 import ./pages
-import ./puzzles
+import ./refusal { Refusal }
 import ./results
 import ./saving
 import ./svg { Paper }
@@ -42,9 +42,6 @@ Options is cli.Cli {
   mark as "--mark FILE"
 }
 
-// With only + or only ×, no shortest route overshoots, divides or beats the obvious method.
-data LoneOperator {}
-
 fn make_sheet(options: Options, seed: Int) -> Worksheet {
   claim terminates
   claim if succeeds {
@@ -71,17 +68,7 @@ fn make_sheet(options: Options, seed: Int) -> Worksheet {
   }
 
   keys = options.keys else return worksheet.for_random_calculator(largest, request)
-  calculator = notation.read_calculator(keys, largest)
-  worksheet.for_calculator(calculator, request) catch e {
-    if calculator.operators is [:add] | [:multiply] { fail LoneOperator {} }
-    match e {
-      worksheet.TooFewPuzzles(few) => fail few
-      worksheet.CannotSet(refused) => {
-        obstacle = puzzles.obstacle(calculator, refused.target, request.max_par)
-        fail obstacle else panic("a target is only refused if it isn't a puzzle")
-      }
-    }
-  }
+  worksheet.for_calculator(notation.read_calculator(keys, largest), request)
 }
 
 fn deliver(sheet: Worksheet, out: cli.File?) {
@@ -111,30 +98,12 @@ fn mark_class(sheet: Worksheet, file: cli.FileOrDash) -> u8 {
   0
 }
 
-// A reason that rules out the teacher's target is given with that number.
-fn refuse(target: Int?, reason: LogLine) -> u8 {
-  number = target else return io.report(1, "broken-calculator: {reason}")
-  io.report(1, "broken-calculator: can't set {number}: {reason}")
-}
-
 fn main() -> u8 {
   options = cli.read<Options>("broken-calculator") catch e { return cli.report(e) }
   sheet = make_sheet(options, options.seed else Random.below(1_000_000)) catch e {
     return match e {
       notation.KeysProblem(problem) => cli.report(cli.invalid("broken-calculator", problem.message))
-      puzzles.Obstacle(obstacle) => refuse(options.target, "{obstacle}")
-      worksheet.CannotSet(_) => refuse(
-        options.target,
-        "it isn't a puzzle within par {options.max_par} on any calculator that a seed can choose. Try --keys or a higher --max-par",
-      )
-      LoneOperator(_) => refuse(
-        options.target,
-        "+ or × alone makes no puzzles. Try --keys with another operator too",
-      )
-      worksheet.TooFewPuzzles(few) => io.report(
-        1,
-        "broken-calculator: found only {few.found} of the {options.count} targets. Try other --keys, a lower --count or a higher --max-par",
-      )
+      Refusal(refusal) => io.report(1, "broken-calculator: {refusal}")
     }
   }
 

@@ -140,9 +140,26 @@ pub proof fn hint_can_be_followed(puzzle: Puzzle) {
   }
 }
 
+// What keeps a number off a sheet.
+pub type Obstacle = typable | out_of_reach | no_idea | par_too_high(par: Size)
+
+// This obstacle really is in the target's way.
+pub spec fn Obstacle.is_true(self, calculator: Calculator, target: Int, max_par: Int) -> Bool {
+  match self {
+    :typable => ideas.can_be_typed(calculator, target)
+    :out_of_reach => every presses: List<Button> { not calculator.shows(presses, target) }
+    :no_idea => any par: Size {
+      ideas.is_par(calculator, target, par) and not ideas.takes_an_idea(calculator, target, par)
+    }
+    :par_too_high(par) => par > max_par
+      and ideas.is_par(calculator, target, par)
+      and ideas.is_puzzle(calculator, target, par)
+  }
+}
+
 // One calculator's shortest routes: with all of its keys, without ÷, and with only + and −.
-type Searches {
-  calculator: Calculator,
+pub type Searches {
+  pub readonly calculator: Calculator,
   shortest: Routes,
   undivided: restricted.Search,
   obvious: restricted.Search,
@@ -151,7 +168,7 @@ type Searches {
   claim @undivided.calculator == @calculator and @undivided.allowed == [:add, :subtract, :multiply]
   claim @obvious.calculator == @calculator and @obvious.allowed == [:add, :subtract]
 
-fn Searches.new(calculator: Calculator) -> Searches {
+pub fn Searches.new(calculator: Calculator) -> Searches {
   claim result.calculator == calculator
 
   Searches {
@@ -201,84 +218,57 @@ fn Searches.puzzle(self, target: Number) -> Puzzle {
   Puzzle { calculator: @calculator, target, solution: route.presses, tricks }
 }
 
+// The par is blamed last, since allowing more presses only helps if nothing else is in the way.
+pub fn Searches.obstacle(self, target: Int, max_par: Int) -> Obstacle? {
+  claim (result is none)
+    == (0 < target <= @calculator.largest and ideas.is_puzzle(@calculator, target, max_par))
+  claim if result is some(found) { found.is_true(@calculator, target, max_par) }
+
+  if target == 0 { return :typable }  // It takes no presses at all.
+  if target < 0 or target > @calculator.largest { return :out_of_reach }
+  puzzle = @puzzle(target) catch found { return found }
+  if puzzle.par() > max_par { :par_too_high(puzzle.par()) } else { none }
+}
+
 // Returns every puzzle that this calculator has, in order of target.
-pub fn find_all(calculator: Calculator) -> List<Puzzle> {
+pub fn Searches.find_all(self) -> List<Puzzle> {
   claim every puzzle in result {
-    puzzle.calculator == calculator and puzzle.target <= calculator.largest
+    puzzle.calculator == @calculator and puzzle.target <= @calculator.largest
   }
 
   claim result.all_distinct(puzzle => puzzle.target)
   claim every max_par: Int {
     result.count(puzzle => puzzle.solution.size <= max_par)
-      == ideas.puzzle_count(calculator, max_par)
+      == ideas.puzzle_count(@calculator, max_par)
   }
 
-  claim every target in 1..=calculator.largest {
+  claim every target in 1..=@calculator.largest {
     every max_par: Int {
-      ideas.is_puzzle(calculator, target, max_par)
+      ideas.is_puzzle(@calculator, target, max_par)
         == any puzzle in result { puzzle.target == target and puzzle.solution.size <= max_par }
     }
   }
 
-  searches = Searches(calculator)
   var puzzles = List<Puzzle>()
-  for target in 1..calculator.largest + 1 {
+  for target in 1..@calculator.largest + 1 {
     invariant every puzzle in puzzles { puzzle.target < target }
 
     // No target so far has been missed, and none has been let in wrongly.
     invariant every max_par: Int {
       puzzles.count(puzzle => puzzle.solution.size <= max_par)
-        == range_list(1, target).count(done => ideas.is_puzzle(calculator, done, max_par))
+        == range_list(1, target).count(done => ideas.is_puzzle(@calculator, done, max_par))
     }
 
     invariant every done in 1..target {
       every max_par: Int {
-        ideas.is_puzzle(calculator, done, max_par)
+        ideas.is_puzzle(@calculator, done, max_par)
           == any puzzle in puzzles { puzzle.target == done and puzzle.solution.size <= max_par }
       }
     }
 
-    puzzle = searches.puzzle(target) catch _ { continue }
+    puzzle = @puzzle(target) catch _ { continue }
     puzzles.push(puzzle)
   }
 
   puzzles
-}
-
-// What keeps a number off a sheet.
-pub type Obstacle = typable | out_of_reach | no_idea | par_too_high(par: Size)
-
-pub Obstacle is Shown {
-  fn text(self) -> LogLine {
-    match self {
-      :typable => "it can simply be typed. Try other --keys"
-      :out_of_reach => "these keys can't reach it. Try other --keys"
-      :no_idea => "it takes no idea, since it needn't overshoot or divide, and doesn't beat a route of + and − by several presses. Try other --keys"
-      :par_too_high(par) => "its par is {par}. Try other --keys or a higher --max-par"
-    }
-  }
-}
-
-// What a refusal says of this obstacle is so.
-pub spec fn Obstacle.is_true(self, calculator: Calculator, target: Int, max_par: Int) -> Bool {
-  match self {
-    :typable => ideas.can_be_typed(calculator, target)
-    :out_of_reach => every presses: List<Button> { not calculator.shows(presses, target) }
-    :no_idea => any par: Size {
-      ideas.is_par(calculator, target, par) and not ideas.takes_an_idea(calculator, target, par)
-    }
-    :par_too_high(par) => par > max_par
-      and ideas.is_par(calculator, target, par)
-      and ideas.is_puzzle(calculator, target, par)
-  }
-}
-
-// The par is blamed last, since allowing more presses only helps if nothing else is in the way.
-pub fn obstacle(calculator: Calculator, target: Number, max_par: Int) -> Obstacle? {
-  require 0 < target <= calculator.largest
-  claim (result is none) == ideas.is_puzzle(calculator, target, max_par)
-  claim if result is some(found) { found.is_true(calculator, target, max_par) }
-
-  puzzle = Searches(calculator).puzzle(target) catch found { return found }
-  if puzzle.par() > max_par { :par_too_high(puzzle.par()) } else { none }
 }

@@ -50,7 +50,7 @@ fn expect_same_as_model(keys: Calculator) {
     if not tricks.is_empty() { expected.push((target, best.press_count, tricks)) }
   }
 
-  found = find_all(keys)
+  found = Searches(keys).find_all()
   expect found.map(puzzle => (Int(puzzle.target), Int(puzzle.par()), puzzle.tricks)) == expected
   expect found.all(puzzle => puzzle.displays().last() == puzzle.target)
 }
@@ -82,11 +82,13 @@ test "they match on wider displays" {
 }
 
 test "each obstacle is recognized, and the par is blamed only if it's the only one" {
-  expect obstacle(with_keys("37+x/"), 73, max_par: 10) == :typable
-  expect obstacle(with_keys("24+-x"), 365, max_par: 10) == :out_of_reach
-  expect obstacle(with_keys("3+x"), 9, max_par: each(3, 10)) == :no_idea
-  expect obstacle(with_keys("7+/"), 111, max_par: 5) == :par_too_high(6)
-  expect obstacle(with_keys("7+/"), 111, max_par: 6) is none
+  expect Searches(with_keys("37+x/")).obstacle(73, max_par: 10) == :typable
+  expect Searches(with_keys("24+-x")).obstacle(365, max_par: 10) == :out_of_reach
+  expect Searches(with_keys("37+x/")).obstacle(0, max_par: 10) == :typable
+  expect Searches(with_keys("37+x/")).obstacle(each(-1, 1000), max_par: 10) == :out_of_reach
+  expect Searches(with_keys("3+x")).obstacle(9, max_par: each(3, 10)) == :no_idea
+  expect Searches(with_keys("7+/")).obstacle(111, max_par: 5) == :par_too_high(6)
+  expect Searches(with_keys("7+/")).obstacle(111, max_par: 6) is none
 }
 
 test "a number has an obstacle just when it isn't among the puzzles" (
@@ -94,8 +96,9 @@ test "a number has an obstacle just when it isn't among the puzzles" (
   operators: [Operator; 3],
 ) {
   keys = Calculator { digits, operators, largest: 99 }
-  found = find_all(keys).filter(puzzle => puzzle.par() <= 7).map(puzzle => puzzle.target)
+  searches = Searches(keys)
+  found = searches.find_all().filter(puzzle => puzzle.par() <= 7).map(puzzle => puzzle.target)
   for target in 1..=keys.largest {
-    expect (obstacle(keys, target, max_par: 7) is none) == found.has(target)
+    expect (searches.obstacle(target, max_par: 7) is none) == found.has(target)
   }
 }

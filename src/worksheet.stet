@@ -2,7 +2,8 @@
 import random
 import ./calculator { Calculator, Digit, Number, Operator }
 import ./ideas { puzzle_count }
-import ./puzzles { Puzzle }
+import ./puzzles { Puzzle, Searches }
+import ./refusal { Refusal }
 import ./svg { Paper }
 
 // How many calculators to break at random before going through them all.
@@ -43,9 +44,6 @@ pub type Worksheet {
     @puzzles[at - 1].solution.size <= @puzzles[at].solution.size
   }
 
-pub data TooFewPuzzles { found: Size }
-pub data CannotSet { target: Int }
-
 // The teacher's target, if there is one, is a puzzle on this calculator.
 spec fn can_set(calculator: Calculator, request: Request) -> Bool {
   if request.target is some(target) {
@@ -64,23 +62,34 @@ pub fn for_calculator(calculator: Calculator, request: Request) -> Worksheet {
   }
 
   claim fails == (usable_count(calculator, request) < request.count)
-  claim (fails CannotSet) == not can_set(calculator, request)
-  claim if fails CannotSet(refused) { request.target == refused.target }
-  claim if fails TooFewPuzzles(few) {
-    few.found == puzzle_count(calculator, request.max_par)
-      and (request.target is none or few.found > 0)
+  claim (fails :keys_cannot_set(_, _, _)) == not can_set(calculator, request)
+  claim (fails :keys_have_too_few(_, _, _)) == (fails and can_set(calculator, request))
+  claim if fails :keys_cannot_set(keys, target, obstacle) {
+    keys == calculator
+      and request.target == target
+      and obstacle.is_true(calculator, target, request.max_par)
   }
 
-  found = puzzles.find_all(calculator)
+  claim if fails :keys_have_too_few(keys, found, wanted) {
+    keys == calculator
+      and found == puzzle_count(calculator, request.max_par)
+      and (request.target is none or found > 0)
+      and wanted == request.count
+  }
+
+  searches = Searches(calculator)
+  if request.target is some(target)
+      and searches.obstacle(target, request.max_par) is some(obstacle) {
+    fail Refusal.keys_cannot_set(calculator, target, obstacle)
+  }
+
+  found = searches.find_all()
   var pool = found.filter(puzzle => puzzle.par() <= request.max_par)
   prove pool.size == found.count(puzzle => puzzle.solution.size <= request.max_par)
   prove pool.size == puzzle_count(calculator, request.max_par)
-  if request.target is some(target) and not pool.any(puzzle => puzzle.target == target) {
-    fail CannotSet { target }
+  if pool.size < request.count {
+    fail Refusal.keys_have_too_few(calculator, pool.size, request.count)
   }
-
-  prove can_set(calculator, request)
-  if pool.size < request.count { fail TooFewPuzzles { found: pool.size } }
 
   // This has its own stream, so that naming the keys that a seed chose gives the same targets.
   var rng = random.stream(request.seed, 1)
@@ -122,21 +131,26 @@ pub fn for_random_calculator(largest: Number, request: Request) -> Worksheet {
   }
 
   claim fails == every calculator in tried { usable_count(calculator, request) < request.count }
-  claim (fails CannotSet) == every calculator in tried { not can_set(calculator, request) }
-  claim if fails TooFewPuzzles(few) {
-    (any calculator in tried { usable_count(calculator, request) == few.found })
-      and every calculator in tried { usable_count(calculator, request) <= few.found }
+  claim (fails :none_can_set(_, _))
+    == every calculator in tried { not can_set(calculator, request) }
+  claim if fails {
+    (fails :none_can_set(_, _)) or (fails :none_has_enough(_, _))
+  }
+
+  claim if fails :none_has_enough(most, _) {
+    (any calculator in tried { usable_count(calculator, request) == most })
+      and every calculator in tried { usable_count(calculator, request) <= most }
   }
 
   // A refusal is never down to an unlucky seed.
-  claim if fails TooFewPuzzles(few) {
-    few.found < request.count and every calculator: Calculator {
-      if can_be_chosen(calculator, largest) { usable_count(calculator, request) <= few.found }
+  claim if fails :none_has_enough(most, wanted) {
+    most < wanted and wanted == request.count and every calculator: Calculator {
+      if can_be_chosen(calculator, largest) { usable_count(calculator, request) <= most }
     }
   }
 
-  claim if fails CannotSet(refused) {
-    request.target == refused.target and every calculator: Calculator {
+  claim if fails :none_can_set(target, max_par) {
+    request.target == target and max_par == request.max_par and every calculator: Calculator {
       if can_be_chosen(calculator, largest) { not can_set(calculator, request) }
     }
   }
@@ -157,14 +171,17 @@ pub fn for_random_calculator(largest: Number, request: Request) -> Worksheet {
     }
 
     return for_calculator(calculator, request) catch e {
-      if e is TooFewPuzzles(few) { most_found = max(most_found, few.found) }
+      if e is :keys_have_too_few(_, found, _) { most_found = max(most_found, found) }
       continue
     }
   }
 
   // Any calculator that could set the target would have found at least that one.
-  if request.target is some(target) and most_found == 0 { fail CannotSet { target } }
-  fail TooFewPuzzles { found: most_found }
+  if request.target is some(target) and most_found == 0 {
+    fail Refusal.none_can_set(target, request.max_par)
+  }
+
+  fail Refusal.none_has_enough(most_found, request.count)
 }
 
 // Choosing a target only changes a seed's calculator if the number can't be set on that one.

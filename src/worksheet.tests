@@ -18,12 +18,12 @@ test "a sheet mixes its tricks and its pars" {
 
 test "it sets every puzzle if asked, and refuses to set more" {
   // With only ×, nothing overshoots or divides, and there's no obvious method to beat.
-  expect for_calculator(with_keys("9x"), usual(1)) fails TooFewPuzzles { found: 0 }
+  expect for_calculator(with_keys("9x"), usual(1)) fails :keys_have_too_few(_, 0, 8)
 
   keys = with_keys("7/")
   sheet = for_calculator(keys, Request { ..usual(1), count: 3 })
   expect sheet.puzzles.map(puzzle => puzzle.target) == [1, 11, 111]
-  expect for_calculator(keys, Request { ..usual(1), count: 4 }) fails TooFewPuzzles { found: 3 }
+  expect for_calculator(keys, Request { ..usual(1), count: 4 }) fails :keys_have_too_few(_, 3, 4)
 }
 
 test "a request that few calculators can meet is met with any seed" {
@@ -32,7 +32,10 @@ test "a request that few calculators can meet is met with any seed" {
 }
 
 test "it gives up when no calculator has enough" {
-  expect for_random_calculator(99, Request { ..usual(1), count: 100 }) fails TooFewPuzzles { .. }
+  expect for_random_calculator(99, Request { ..usual(1), count: 100 }) fails :none_has_enough(
+    _,
+    100,
+  )
 }
 
 test "a seed draws 50 calculators, with two or three digits and three or four operators" (
@@ -51,7 +54,7 @@ fn targets(sheet: Worksheet) -> List<Int> { sheet.puzzles.map(puzzle => Int(puzz
 
 test "any of a calculator's puzzles can be chosen, and no other number can" {
   keys = with_keys(each("37+-x/", "05+x", "9-"), 99)
-  found = puzzles.find_all(keys).filter(puzzle => puzzle.par() <= 8)
+  found = Searches(keys).find_all().filter(puzzle => puzzle.par() <= 8)
   for target in -1..=100 {
     request = Request { seed: target, count: 2, max_par: 8, target }
     if found.first_where(puzzle => puzzle.target == target) is some(puzzle) {
@@ -59,7 +62,7 @@ test "any of a calculator's puzzles can be chosen, and no other number can" {
       expect sheet.puzzles.has(puzzle) and Set.of(targets(sheet)).size == 2
       expect sheet.puzzles.map(row => (row.par(), row.target)).is_sorted()
     } else {
-      expect for_calculator(keys, request) fails CannotSet { .. }
+      expect for_calculator(keys, request) fails :keys_cannot_set(_, target, _)
     }
   }
 }
@@ -86,7 +89,7 @@ test "a seed keeps its calculator just when that can set the target" (
 ) {
   usual_keys = for_random_calculator(99, usual(seed)).calculator
   is_puzzle =
-    puzzles.find_all(usual_keys).any(puzzle => puzzle.target == target and puzzle.par() <= 10)
+    Searches(usual_keys).find_all().any(puzzle => puzzle.target == target and puzzle.par() <= 10)
   request = Request { ..usual(seed), target }
   sheet = for_random_calculator(99, request)
   expect targets(sheet).has(target)
@@ -97,12 +100,12 @@ test "a seed keeps its calculator just when that can set the target" (
 test "a refusal counts only the calculators that can set the target" {
   request = Request { seed: each(1, 2), count: 9, max_par: 4, target: 72 }
   pools =
-    every_calculator(99).map(keys => puzzles.find_all(keys).filter(puzzle => puzzle.par() <= 4))
+    every_calculator(99).map(keys => Searches(keys).find_all().filter(puzzle => puzzle.par() <= 4))
   usable = pools.filter(pool => pool.any(puzzle => puzzle.target == 72))
   most = usable.map(pool => pool.size).max() else panic("8 × 9 is a puzzle")
   expect most < 9 and pools.any(pool => pool.size >= 9)
-  expect for_random_calculator(99, request) fails TooFewPuzzles(few) and few.found == most
+  expect for_random_calculator(99, request) fails :none_has_enough(most, 9)
 
   // Four presses only join two digits, and 97 is a prime.
-  expect for_random_calculator(99, Request { ..request, target: 97 }) fails CannotSet { target: 97 }
+  expect for_random_calculator(99, Request { ..request, target: 97 }) fails :none_can_set(97, 4)
 }

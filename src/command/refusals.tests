@@ -3,7 +3,7 @@ import server/scenarios { CommandResult, read_file, run_command, write_file }
 import /src/calculator { Calculator, Digit, Operator }
 import /src/main { saved_pages, with_tool }
 import /src/notation
-import /src/puzzles
+import /src/puzzles { Searches }
 
 const alone =
   "broken-calculator: + or × alone makes no puzzles. Try --keys with another operator too\n"
@@ -68,7 +68,7 @@ test "a refusal blames + or × alone just when that's the cause, and otherwise c
   operators: [Operator; 2],
 ) with scenarios {
   keys = Calculator { digits: Set.of(digits).keys(), operators, largest: 99 }
-  found = puzzles.find_all(keys).size
+  found = Searches(keys).find_all().size
   is_alone = operators == [:add, :add] or operators == [:multiply, :multiply]
   if is_alone { expect found == 0 }
 
