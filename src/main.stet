@@ -11,6 +11,15 @@ import ./svg { Paper }
 import ./wording
 import ./worksheet { Request, Worksheet }
 
+const program: Literal = "broken-calculator"
+
+// How a run can go wrong. A wrong option isn't here, since cli.report gives that its code of 2.
+table Failure  | exit_code: u8 {
+  no_sheet     | 1
+  output_lost  | 3
+  file_refused | 4
+}
+
 type DisplayWidth = Int where 2 <= it <= 4
 type Count = Int where it >= 1, "has to be at least 1"
 type Par = Int where it >= 4, "has to be at least 4, since even 1 + 1 = takes four presses"
@@ -40,6 +49,10 @@ Options is cli.Cli {
   seed as "-s --seed",
   paper as "--paper",
   mark as "--mark FILE"
+}
+
+fn report(failure: Failure, message: LogLine) -> u8 {
+  io.report(failure.exit_code, "{program}: {message}")
 }
 
 fn make_sheet(options: Options, seed: Int) -> Worksheet {
@@ -86,29 +99,29 @@ fn mark_class(sheet: Worksheet, file: cli.FileOrDash) -> u8 {
   } catch e {
     name: LogLine = if file.file() is none { "standard input" } else { "{file}" }
     return match e {
-      io.Error(unread) => io.report(4, "broken-calculator: {unread}")
-      answers.Problem(problem) => io.report(4, "broken-calculator: {name}: {problem}")
+      io.Error(unread) => report(:file_refused, "{unread}")
+      answers.Problem(problem) => report(:file_refused, "{name}: {problem}")
     }
   }
 
   io.with_stdout(print => results.report(sheet, pupils, print)) catch e {
-    return io.report(3, "broken-calculator: {e}")
+    return report(:output_lost, "{e}")
   }
 
   0
 }
 
 fn main() -> u8 {
-  options = cli.read<Options>("broken-calculator") catch e { return cli.report(e) }
+  options = cli.read<Options>(program) catch e { return cli.report(e) }
   sheet = make_sheet(options, options.seed else Random.below(1_000_000)) catch e {
     return match e {
-      notation.KeysProblem(problem) => cli.report(cli.invalid("broken-calculator", problem.message))
-      Refusal(refusal) => io.report(1, "broken-calculator: {refusal}")
+      notation.KeysProblem(problem) => cli.report(cli.invalid(program, problem.message))
+      Refusal(refusal) => report(:no_sheet, "{refusal}")
     }
   }
 
   if options.mark is some(file) { return mark_class(sheet, file) }
-  deliver(sheet, options.out) catch e { return io.report(3, "broken-calculator: {e}") }
+  deliver(sheet, options.out) catch e { return report(:output_lost, "{e}") }
 
   0
 }
