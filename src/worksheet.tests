@@ -1,3 +1,4 @@
+import ./breaking
 import ./helpers { NarrowTarget, with_keys }
 
 fn usual(seed: Int) -> Request { Request { seed, count: 8, max_par: 10 } }
@@ -37,18 +38,6 @@ test "it gives up when no calculator has enough" {
     100,
   )
 }
-
-test "a seed draws 50 calculators, with two or three digits and three or four operators" (
-  seed: Int,
-) {
-  calculators = random_calculators(99, seed)
-  expect calculators.size == 50 and Set.of(calculators).size > 25
-  expect calculators.all(keys => Set.of(keys.digits).size == keys.digits.size)
-  expect calculators.all(keys => keys.digits.size is 2 | 3 and Set.of(keys.operators).size is 3 | 4)
-}
-
-// Four sets of three operators go with 45 pairs and 120 triples of digits, and all four with pairs.
-expect Set.of(every_calculator(99)).size == 4 * (45 + 120) + 45
 
 fn targets(sheet: Worksheet) -> List<Int> { sheet.puzzles.map(puzzle => Int(puzzle.target)) }
 
@@ -99,8 +88,8 @@ test "a seed keeps its calculator just when that can set the target" (
 
 test "a refusal counts only the calculators that can set the target" {
   request = Request { seed: each(1, 2), count: 9, max_par: 4, target: 72 }
-  pools =
-    every_calculator(99).map(keys => Searches(keys).find_all().filter(puzzle => puzzle.par() <= 4))
+  pools = breaking.every_calculator(99)
+    .map(keys => Searches(keys).find_all().filter(puzzle => puzzle.par() <= 4))
   usable = pools.filter(pool => pool.any(puzzle => puzzle.target == 72))
   most = usable.map(pool => pool.size).max() else panic("8 × 9 is a puzzle")
   expect most < 9 and pools.any(pool => pool.size >= 9)
