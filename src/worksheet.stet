@@ -1,4 +1,4 @@
-// Finds a calculator that can meet a request, and chooses a varied set of its puzzles.
+// Makes a sheet that meets a request, on given keys or on the first calculator that can.
 import random
 import ./breaking { calculators_to_try, can_be_chosen }
 import ./calculator { Calculator, Number }
@@ -6,6 +6,7 @@ import ./ideas { puzzle_count }
 import ./puzzles { Puzzle, Searches }
 import ./refusal { Refusal }
 import ./svg { Paper }
+import ./variety
 
 pub data Request {
   seed: Int,
@@ -84,8 +85,8 @@ pub fn for_calculator(calculator: Calculator, request: Request) -> Worksheet {
   var rng = random.stream(request.seed, 1)
   rng.shuffle(edit pool)
   first = pool.find_where(puzzle => request.target == puzzle.target)
-  chosen =
-    choose_varied(pool, request.count, first).sorted_by(puzzle => (puzzle.par(), puzzle.target))
+  chosen = variety.choose_varied(pool, request.count, first)
+    .sorted_by(puzzle => (puzzle.par(), puzzle.target))
   Worksheet { request, calculator, puzzles: chosen }
 }
 
@@ -169,62 +170,4 @@ pub proof fn calculator_is_kept(largest: Number, request: Request) {
       and for_random_calculator(largest, request) returns chosen {
     chosen.calculator == sheet.calculator
   }
-}
-
-// Repeatedly takes the puzzle that's least like those already taken. It starts with the one at
-// `first`, if that's given.
-fn choose_varied(pool: [Puzzle], count: Size, first: Size?) -> List<Puzzle> {
-  require count <= pool.size
-  proved require if first is some(at) { at < pool.size and count > 0 }
-  proved require pool.all_distinct(puzzle => puzzle.target)
-  claim result.size == count and every puzzle in result { pool.has(puzzle) }
-  claim result.all_distinct(puzzle => puzzle.target)
-  claim if first is some(at) { result[0] == pool[at] }
-
-  var chosen = List<Puzzle>()
-  var candidates = List.filled_by(pool.size, at => Candidate { at, penalty: dullness(pool[at]) })
-  for _ in 0..count {
-    invariant candidates.all_distinct(candidate => candidate.at)
-
-    // No target that has been chosen is still a candidate, so none is chosen twice.
-    invariant every candidate in candidates {
-      candidate.at < pool.size
-        and every puzzle in chosen { puzzle.target != pool[candidate.at].target }
-    }
-
-    invariant if first is some(at) {
-      if chosen.is_empty() { candidates[at].at == at } else { chosen[0] == pool[at] }
-    }
-
-    best = if chosen.is_empty() and first is some(at) {
-      at
-    } else {
-      candidates.find_min_by(candidate => candidate.penalty) else panic("the pool is big enough")
-    }
-
-    puzzle = pool[candidates.remove(best).at]
-    for edit candidate in candidates { candidate.penalty += likeness(puzzle, pool[candidate.at]) }
-    chosen.push(puzzle)
-  }
-
-  chosen
-}
-
-data Candidate { at: Size, penalty: Int }
-
-// A long chain of operations is more work than insight, and a lone subtraction is neither.
-fn dullness(puzzle: Puzzle) -> Int {
-  operators = puzzle.operators()
-  if operators == [:subtract] { 6 } else { 3 * max(operators.size - 2, 0) }
-}
-
-// How much solving one of these would feel like solving the other again.
-fn likeness(a: Puzzle, b: Puzzle) -> Int {
-  var score = 0
-  if a.par() == b.par() { score += 3 }
-  if a.hint() == b.hint() { score += 2 }
-  if a.operators() == b.operators() { score += 5 }
-  if a.solution.first_items(4) == b.solution.first_items(4) { score += 5 }
-  if (a.target - b.target).abs() * 8 < max(a.target, b.target) { score += 3 }
-  score
 }
