@@ -132,13 +132,14 @@ pub fn for_random_calculator(largest: Number, request: Request) -> Worksheet {
     }
   }
 
-  var most_found: Size = 0
+  var can_any_set = false, most_found: Size = 0
   for at, calculator in calculators_to_try(largest, request.seed) {
+    invariant can_any_set == any earlier in tried[..at] { can_set(earlier, request) }
+
     // Those so far all had too few, and `most_found` is the best of them.
     invariant every earlier in tried[..at] {
       usable_count(earlier, request) <= most_found
         and usable_count(earlier, request) < request.count
-        and if request.target is not none and can_set(earlier, request) { most_found > 0 }
     }
 
     invariant if at == 0 {
@@ -147,14 +148,17 @@ pub fn for_random_calculator(largest: Number, request: Request) -> Worksheet {
       any earlier in tried[..at] { usable_count(earlier, request) == most_found }
     }
 
-    return for_calculator(calculator, request) catch e {
-      if e is :keys_have_too_few(_, found, _) { most_found = max(most_found, found) }
+    return for_calculator(calculator, request) catch refusal {
+      if refusal is :keys_have_too_few(_, found, _) {
+        can_any_set = true
+        most_found = max(most_found, found)
+      }
+
       continue
     }
   }
 
-  // Any calculator that could set the target would have found at least that one.
-  if request.target is some(target) and most_found == 0 {
+  if request.target is some(target) and not can_any_set {
     fail Refusal.none_can_set(target, request.max_par)
   }
 
