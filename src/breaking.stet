@@ -1,6 +1,7 @@
 // Breaks keys: which calculators a seed can choose, and the order that it tries them in.
 import random
 import ./calculator { Calculator, Digit, Number, Operator }
+import ./streams { Stream }
 
 // How many calculators to break at random before going through them all.
 const attempts = 50
@@ -38,7 +39,7 @@ pub fn calculators_to_try(largest: Number, seed: Int) -> List<Calculator> {
     if can_be_chosen(calculator, largest) { result.has(calculator) }
   }
 
-  var rng = random.stream(seed, 3), rest = every_calculator(largest)
+  var rng = Stream.other_calculators.start(seed), rest = every_calculator(largest)
   rng.shuffle(edit rest)
   random_calculators(largest, seed) + rest
 }
@@ -109,7 +110,7 @@ fn random_calculators(largest: Number, seed: Int) -> List<Calculator> {
     calculator.largest == largest and calculator.is_mostly_broken()
   }
 
-  var rng = random.stream(seed, 0), calculators = List<Calculator>()
+  var rng = Stream.first_calculators.start(seed), calculators = List<Calculator>()
   for _ in 0..attempts { calculators.push(break_keys(edit rng, largest)) }
   calculators
 }

@@ -3,6 +3,7 @@
 import markup
 import random
 import ./calculator { Button, Calculator }
+import ./streams { Stream }
 import ./svg { Area }
 
 const casing = "#4c6a7d"
@@ -74,7 +75,7 @@ pub fn picture(calculator: Calculator, seed: Int) -> List<Html> {
     svg.text(226, 96, "0 to {calculator.largest}", 11, svg.white, anchor: :end),
   ]
 
-  var rng = random.stream(seed, 2)
+  var rng = Stream.damage.start(seed)
   for row, buttons in layout {
     var x = 20
     for button in buttons {

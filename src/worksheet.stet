@@ -1,10 +1,10 @@
 // Makes a sheet that meets a request, on given keys or on the first calculator that can.
-import random
 import ./breaking { calculators_to_try, can_be_chosen }
 import ./calculator { Calculator, Number }
 import ./ideas { puzzle_count }
 import ./puzzles { Puzzle, Searches }
 import ./refusal { Refusal }
+import ./streams { Stream }
 import ./svg { Paper }
 import ./variety
 
@@ -81,8 +81,7 @@ pub fn for_calculator(calculator: Calculator, request: Request) -> Worksheet {
     fail Refusal.keys_have_too_few(calculator, pool.size, request.count)
   }
 
-  // This has its own stream, so that naming the keys that a seed chose gives the same targets.
-  var rng = random.stream(request.seed, 1)
+  var rng = Stream.targets.start(request.seed)
   rng.shuffle(edit pool)
   first = pool.find_where(puzzle => request.target == puzzle.target)
   chosen = variety.choose_varied(pool, request.count, first)
