@@ -65,10 +65,5 @@ fn reason(slip: Slip) -> Text {
   }
 }
 
-const breaks = ascii_set("\t\r\n")
-
 // What a pupil wrote mustn't start a line of its own, or move the terminal's cursor.
-fn printable(text: Str) -> Text {
-  one_line = text.replace("\r\n", "\n").split_in(breaks).list().join(" ")
-  printf.replace_control_chars(one_line)
-}
+fn printable(text: Str) -> Text { printf.replace_control_chars(text.replace("\n", " ")) }

@@ -52,8 +52,8 @@ test "each reason writes keys as the answer key does" {
 }
 
 test "line breaks and control characters in a name or an answer aren't printed" {
-  expect marks_for([pupil("Ng,\r\nZoë\tA\nB\u{1b}[2J", "7\u{1b}[A", "")])
-    .contains("\nNg, Zoë A B�[2J: 0 of 4\n1. 1: press 2: � is not a key\n")
+  class = answers.read_class("\"Ng\r\nZoë\rA\nB\u{1b}[2J\",7\u{1b}[A", 2)
+  expect marks_for(class).contains("\nNg Zoë A B�[2J: 0 of 4\n1. 1: press 2: � is not a key\n")
 }
 
 test "whatever a pupil writes, it adds no line" (name: Text, first: Text, second: Text) {
