@@ -34,6 +34,15 @@ pub fn working_key(area: Area, button: Button) -> Html {
   Html.join([svg.box(area, fill, svg.ink), svg.label(area, button.label(), area.height * 2 / 3)])
 }
 
+// The working keys side by side, with the same size and gap as in the picture.
+pub fn working_row(calculator: Calculator, top: Int) -> List<Html> {
+  buttons = calculator.working_keys()
+  List.filled_by(buttons.size, at => {
+    area = Area { x: at * (key_width + gap), y: top, width: key_width, height: key_height }
+    working_key(area, buttons[at])
+  })
+}
+
 // This is drawn around the origin.
 fn broken_key(button: Button, damage: Damage, tilt: Int) -> List<Html> {
   area = Area { x: -key_width / 2, y: -key_height / 2, width: key_width, height: key_height }

@@ -62,7 +62,7 @@ fn page_top(sheet: Worksheet, page: Size, page_count: Size) -> List<Html> {
   } else {
     [
       svg.text(left, 138, "Working keys:", 18, bold: true),
-      svg.place(190, 112, working_keys(sheet, 0)),
+      svg.place(190, 112, keypad.working_row(sheet.calculator, 0)),
       svg.text(
         right,
         138,
@@ -83,18 +83,11 @@ fn page_top(sheet: Worksheet, page: Size, page_count: Size) -> List<Html> {
   shapes
 }
 
-fn working_keys(sheet: Worksheet, top: Int) -> List<Html> {
-  buttons = sheet.calculator.working_keys()
-  List.filled_by(buttons.size, at => {
-    keypad.working_key(Area { x: at * 54, y: top, width: 44, height: 40 }, buttons[at])
-  })
-}
-
 fn instructions(sheet: Worksheet) -> List<Html> {
   var shapes: List<Html> = [
     svg.text(0, 22, "Somebody dropped it! Only these keys still work:", 18, bold: true),
   ]
-  shapes.append(working_keys(sheet, 40))
+  shapes.append(keypad.working_row(sheet.calculator, 40))
   shapes.push(svg.text(0, 118, "Get each target onto the display.", 18, bold: true))
   lines: List<Text> = [
     "Par is the fewest presses possible. Can you match it?",
