@@ -1,6 +1,7 @@
 // The worksheet and its answer key, as a page for each sheet of paper. Both have the calculator at
 // the top of the first page, and a row for each target.
 import markup
+import ./footer
 import ./keypad
 import ./layout { cell, cell_height, cells_left }
 import ./puzzles { Puzzle }
@@ -11,7 +12,6 @@ import ./worksheet { Worksheet }
 const left = 50
 const right = 790
 const rules_left = 330
-const footer_width = 766  // This reaches to 6 mm from the edge of A4.
 const hairline = "#c5ccd2"
 
 // A page of the worksheet, and the page of the key that answers it.
@@ -44,11 +44,7 @@ fn framed(sheet: Worksheet, body: [Html], corner: Str) -> Text {
     svg.text(right, 80, corner, 16, anchor: :end),
   ]
   shapes.extend(body)
-
-  // Different sheets can share a number, so every page needs the options too.
-  footer = "Sheet {sheet.request.seed}. To make it again: {wording.recipe(sheet)}"
-  footer_size = min(11, svg.size_to_fit(footer, footer_width))
-  shapes.push(svg.text(left, svg.page_height - 42, footer, footer_size, svg.faint))
+  shapes.push(footer.draw(sheet, left))
   svg.document("The Broken Calculator", sheet.request.paper, shapes)
 }
 

@@ -46,27 +46,6 @@ pub fn text(
     """
 }
 
-// How wide a letter is in Helvetica and Arial, in thousandths of the font's size. This only knows
-// those that a footer can have.
-table letter_width(letter: Char) -> Int {
-  'i' or 'l'                      => 222
-  ' ' or '.' or ':' or '/' or 't' => 278
-  '-' or 'r'                      => 333
-  'c' or 'k' or 's' or 'x' or 'y' => 500
-  '+'                             => 584
-  'T'                             => 611
-  'S'                             => 667
-  'm'                             => 833
-  else                            => 556
-}
-
-// The largest font size at which the words are no wider than this.
-pub fn size_to_fit(words: Str, width: Int) -> Int {
-  require not words.is_empty()
-
-  width * 1000 / words.char_list().sum(letter_width)
-}
-
 pub fn label(area: Area, words: Str, size: Int, color: Str = ink) -> Html {
   baseline = area.center_y() + size * 36 / 100
   text(area.center_x(), baseline, words, size, color, anchor: :middle, bold: true)
