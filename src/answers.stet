@@ -2,8 +2,7 @@
 import csv
 import unicode
 
-// A name has no tab, and each of its line breaks is one LF. Each answer has a letter for each
-// press.
+// A name has no CR and no tab. Each answer has a letter for each press.
 pub data Pupil { name: Text, answers: List<List<Char>> }
 
 // An answer that's missing from the end of the row is blank.

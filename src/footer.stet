@@ -1,5 +1,4 @@
-// The line at the foot of every page. Different sheets can share a number, so it has the options
-// too.
+// The line at the foot of every page. Sheets can share a number, so it gives the options too.
 import markup
 import ./svg
 import ./wording

@@ -224,7 +224,9 @@ pub fn Searches.obstacle(self, target: Int, max_par: Int) -> Obstacle? {
     == (0 < target <= @calculator.largest and ideas.is_puzzle(@calculator, target, max_par))
   claim if result is some(found) { found.is_true(@calculator, target, max_par) }
 
-  if target == 0 { return :typable }  // It takes no presses at all.
+  // 0 is on the display from the start, so it's typed with no presses at all.
+  prove ideas.uses_only_digits([]) and @calculator.shows([], 0)
+  if target == 0 { return :typable }
   if target < 0 or target > @calculator.largest { return :out_of_reach }
   puzzle = @puzzle(target) catch found { return found }
   if puzzle.par() > max_par { :par_too_high(puzzle.par()) } else { none }
