@@ -1,5 +1,5 @@
 import ./calculator { Digit, Operator }
-import ./reader { is_inside, marks_on, overlap }
+import ./page_reader { is_inside, marks_on, overlap }
 
 test "each key is drawn once, and looks usable just when it works" (
   digits: [Digit; 3],

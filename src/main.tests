@@ -1,6 +1,7 @@
 // Runs the real main on a simulated machine. The tests that do so are in command/, which has a file
 // for each subject.
 import server/scenarios { main_host, read_file }
+import ./page_reader
 
 pub fn with_tool(scene: fn()) { scenarios.run(main, autostart: false, scene) }
 
@@ -15,4 +16,8 @@ pub fn saved_pages(folder: Str) -> Map<Text, Text> {
 
   if pages.is_empty() { panic("nothing was saved") }
   pages
+}
+
+pub fn saved_words(path: Str) -> List<Text> {
+  page_reader.words_on(read_file(path) else panic("not saved"))
 }

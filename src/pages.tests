@@ -1,7 +1,7 @@
 import ./calculator { Calculator, Digit, Operator }
 import ./helpers { with_keys }
 import ./layout { cell_width }
-import ./reader { Mark, boxes_in, is_inside, marks_on, overlap, words_in }
+import ./page_reader { Mark, boxes_in, is_inside, marks_on, overlap, words_in, words_on }
 import ./svg { Paper }
 import ./worksheet { Request }
 
@@ -17,14 +17,12 @@ fn sevens(has_hints: Bool = true) -> Worksheet {
 fn worksheet_page(sheet: Worksheet) -> Text { draw(sheet)[0].worksheet }
 fn key_page(sheet: Worksheet) -> Text { draw(sheet)[0].key }
 
-// All the words on a page, with a bar after each piece.
-fn words_on(drawn: Str) -> Text {
-  drawn.split_text("</text>").filter_map(piece => piece.cut_last('>').1).join("|")
-}
+// A page's words on one line, with a bar after each piece.
+fn text_of(drawn: Str) -> Text { words_on(drawn).join("|") + "|" }
 
 test "the worksheet has each target, its par and a box for each press, but no answers" {
   drawn = worksheet_page(sevens())
-  expect words_on(drawn).contains(
+  expect text_of(drawn).contains(
     "|1. Make|1|par 4|Hint: Division helps.|2. Make|11|par 5|Hint: Division helps.|"
       + "Sheet 1. To make it again: --keys 7/ --digits 2 --count 2 --max-par 10 --seed 1|"
   )
@@ -33,12 +31,12 @@ test "the worksheet has each target, its par and a box for each press, but no an
 }
 
 test "hints can be left off" {
-  expect words_on(worksheet_page(sevens(has_hints: false)))
+  expect text_of(worksheet_page(sevens(has_hints: false)))
     .contains("|1|par 4|2. Make|11|par 5|Sheet")
 }
 
 test "the key follows each press with the display" {
-  expect words_on(key_page(sevens()))
+  expect text_of(key_page(sevens()))
     .contains("|2. Make|11|par 5|divides; overshoots to 77|7|7|7|77|÷|77|7|7|=|11|Sheet 1.")
 }
 
@@ -225,10 +223,10 @@ test "a later page has the name line or the key's heading, the keys, the range a
     (pages[number - 1].key, "Answer key, with the display under each press"),
   )
   footer = "Sheet 4. To make it again: --keys 37+x/ --digits 3 --count 20 --max-par 10 --seed 4"
-  expect words_on(drawn).starts_with(
+  expect text_of(drawn).starts_with(
     "The Broken Calculator|{corner}|Working keys:|3|7|+|×|÷|=|Display: 0 to 999|Page {number} of 3|{first_target}. Make|"
   )
-  expect words_on(drawn).contains("|{footer}|")
+  expect text_of(drawn).contains("|{footer}|")
   expect not drawn.contains("is broken")
 }
 
@@ -237,8 +235,7 @@ test "each page says which it is, unless it's the only one" {
     pages = draw(sheet)
     for at, page in pages {
       for drawn in [page.worksheet, page.key] {
-        said =
-          marks_on(drawn).filter_map(mark => mark.words).filter(words => words.contains("Page"))
+        said = words_on(drawn).filter(words => words.contains("Page"))
         expect said.join("|") == if pages.size == 1 { "" } else { "Page {at + 1} of {pages.size}" }
       }
     }

@@ -1,8 +1,8 @@
 // The options after "To make it again" make that very sheet, and mark it.
 import server/scenarios { CommandResult, read_file, run_command }
 import /src/helpers { NarrowTarget }
-import /src/main { saved_pages, with_tool }
-import /src/reader
+import /src/main { saved_pages, saved_words, with_tool }
+import /src/page_reader
 
 type SomeTargets = Int where 1 <= it <= 12
 type RoomyPar = Int where it >= 7
@@ -12,10 +12,7 @@ fn recipe_in(text: Str) -> Str {
   rest.trim()
 }
 
-fn footer_on(path: Str) -> Text {
-  words = reader.marks_on(read_file(path) else panic("not saved")).filter_map(mark => mark.words)
-  words.last() else panic("nothing is written")
-}
+fn footer_on(path: Str) -> Text { saved_words(path).last() else panic("nothing is written") }
 
 // Marking with these options gives the key's own heading, and full marks for its solutions.
 fn expect_full_marks(options: Str, key: Str, count: Int) {

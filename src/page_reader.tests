@@ -45,6 +45,9 @@ pub fn marks_on(drawn: Str) -> List<Mark> {
   marks
 }
 
+// Every piece of text, in the order that they're drawn.
+pub fn words_on(drawn: Str) -> List<Text> { marks_on(drawn).filter_map(mark => mark.words) }
+
 pub fn is_inside(inner: Area, outer: Area) -> Bool {
   outer.x <= inner.x
     and inner.x + inner.width <= outer.x + outer.width
