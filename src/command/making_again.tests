@@ -2,7 +2,6 @@
 import server/scenarios { CommandResult, read_file, run_command }
 import /src/helpers { NarrowTarget }
 import /src/main { saved_pages, saved_words, with_tool }
-import /src/page_reader
 
 type SomeTargets = Int where 1 <= it <= 12
 type RoomyPar = Int where it >= 7

@@ -1,7 +1,7 @@
 // How a sheet is spread over its pages, on A4 and on Letter.
 import server/scenarios { CommandResult, read_file, run_command, write_file }
 import /src/main { saved_words, with_tool }
-import /src/page_reader
+import /src/page_reader { is_inside, marks_on }
 import /src/svg { Area }
 
 const a4 = `width="210mm" height="297mm"`
@@ -12,8 +12,7 @@ type ManyTargets = Int where 1 <= it <= 32
 
 // The lines such as "9. Make 598" on a saved page.
 fn targets_on(path: Str) -> List<Text> {
-  words =
-    page_reader.marks_on(read_file(path) else panic("not saved")).filter_map(mark => mark.words)
+  words = saved_words(path)
   var targets = List<Text>()
   for at, word in words {
     if word.ends_with(". Make") { targets.push("{word} {words[at + 1]}") }
@@ -24,7 +23,7 @@ fn targets_on(path: Str) -> List<Text> {
 
 // The page is the paper's size, and has nothing but its background within 6 mm of an edge.
 fn fits_paper(page: Str, is_letter: Bool) -> Bool {
-  marks = page_reader.marks_on(page)
+  marks = marks_on(page)
   whole = marks[0].area
   (size, width, height) = if is_letter { (letter, 2159, 2794) } else { (a4, 2100, 2970) }  // 0.1 mm
   margin = (60 * whole.height).ceil_div(height)
@@ -38,7 +37,7 @@ fn fits_paper(page: Str, is_letter: Bool) -> Bool {
   page.contains(size)
     and whole.width * height == whole.height * width
     and page.contains("viewBox=\"{whole.x} {whole.y} {whole.width} {whole.height}\"")
-    and marks[1..].all(mark => page_reader.is_inside(mark.area, printable))
+    and marks[1..].all(mark => is_inside(mark.area, printable))
 }
 
 test "twelve targets take two sheets of A4, and the second starts with target 9" with scenarios {
