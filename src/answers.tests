@@ -1,5 +1,64 @@
 import ./answers_model { slow_class_in }
 
+// The tests build their files from the samples in these tables.
+table LineEnd | text: Str {
+  lf          | "\n"
+  cr_lf       | "\r\n"
+  cr          | "\r"
+}
+
+// A garbled file has these in any order.
+table Piece       | text: Str {
+  word            | "Ada"
+  digit           | "7"
+  comma           | ","
+  quote           | "\""
+  space           | " "
+  cr              | "\r"
+  lf              | "\n"
+  byte_order_mark | "\u{feff}"
+  semicolon       | ";"
+  tab             | "\t"
+}
+
+// These make good rows, each kind of faulty one, and quotes that run over several lines.
+table Line      | text: Str {
+  name_only     | "Ada"
+  full          | "Ben,7,77"
+  empty         | ""
+  space         | " "
+  no_name       | ",7"
+  extra_answer  | "Cy,7,7,7"
+  opening_quote | "\"Dee"
+  closing_quote | "7\",7"
+}
+
+// A spreadsheet's cells, which it quotes as they need.
+table SavedName | text: Str {
+  plain         | "Ada"
+  with_comma    | "Ng, Zoë"
+  with_quotes   | " Sam \"Sums\" Lee"
+}
+
+table SavedAnswer | text: Str {
+  blank           | ""
+  plain           | "7/7="
+  spaced          | " 77 / 7 = "
+}
+
+// A person who types a file quotes nothing, and may use a quote for anything else.
+table TypedAnswer | text: Str {
+  blank           | ""
+  plain           | "7/7="
+  ditto           | "\""
+  spaced_ditto    | " \" "
+  two_quotes      | "\"\""
+  quote_before    | "\"7"
+  quote_after     | "7\""
+}
+
+type TypedRow = List<TypedAnswer> where it.size <= 2
+
 // The pupils of a sheet with two targets, each as a name and two answers with bars between them.
 fn class_in(file: [u8]) -> List<Text> {
   read_class(file, 2)
@@ -13,14 +72,27 @@ fn refusal(file: [u8]) -> Problem? {
   none
 }
 
-const line_ends: List<Text> = ["\n", "\r\n", "\r"]
+fn saved_with(separator: csv.Separator, rows: [[Text; 3]]) -> Text {
+  var writer = csv.Writer.for_programs(separator)
+  for row in rows { writer.write_row(row) }
+  writer.take_text()
+}
+
+fn expect_same_as_slow(file: Str) {
+  expected = slow_class_in(file) catch problem {
+    expect (file, refusal(file)) == (file, some(problem))
+    return
+  }
+
+  expect (file, class_in(file)) == (file, expected)
+}
 
 test "each row is a pupil, even if another has the same name" {
   expect class_in("Sam,7/7=,77/7=\nSam,1,2") == ["Sam|7/7=|77/7=", "Sam|1|2"]
 }
 
 test "it reads what a spreadsheet saves" {
-  (mark, end) = (each("", "\u{feff}"), each("\n", "\r\n", "\r"))
+  (mark, end) = (each("", "\u{feff}"), each(LineEnd.all).text)
   expect class_in("{mark}\"Ng, \"\"Zoë\"\"\",\"7÷7=\",\"1,2\"{end}Lee,,7{end}")
     == ["Ng, \"Zoë\"|7÷7=|1,2", "Lee||7"]
 }
@@ -52,7 +124,7 @@ test "a semicolon, or a tab that isn't at an end, is refused in any cell" {
 }
 
 test "a line break and a comma, anywhere in any one cell, are bad quoting" {
-  end = each(line_ends)
+  end = each(LineEnd.all).text
   cell = each("\"{end},\"", "\",{end}\"", "\"7,7{end}7\"", "\"Ng, Zoë {end} \"")
   expect refusal(each("{cell},7", "Ada,{cell}", "Ada,7,7,{cell}")) == :bad_quoting(1)
 }
@@ -74,7 +146,7 @@ test "a refusal gives the first faulty line, counting empty lines and those insi
     ("Ben,\"55", Problem.bad_quoting(5)),
   )
   later = each("", ",1", "Cy,1,2,3", "Cy;1", "Cy,\"5\"", "Cy,5\"5")
-  file = ["Ada,\"1", "2\"", "", ",,", row, later].join(each(line_ends))
+  file = ["Ada,\"1", "2\"", "", ",,", row, later].join(each(LineEnd.all).text)
   expect refusal(file) == problem
 }
 
@@ -103,30 +175,17 @@ test "any cells that are written as CSV are refused, or read back but for spaces
   expect class_in(file.take_text()) == expected
 }
 
-const garbles: List<Text> = ["Ada", "7", ",", "\"", " ", "\r", "\n", "\u{feff}", ";", "\t"]
-
-type Piece = Int where 0 <= it < garbles.size
-
 test "however a file is garbled, a pupil has a name and no answer too many" (pieces: List<Piece>) {
-  file = pieces.map(piece => garbles[piece]).join("")
+  file = pieces.map(piece => piece.text).join("")
   pupils = read_class(file, 2) catch _ { return }
   expect pupils.size > 0
     and pupils.all(pupil => not pupil.name.is_blank() and pupil.answers.size <= 2)
 }
 
-fn expect_same_as_slow(file: Str) {
-  expected = slow_class_in(file) catch problem {
-    expect (file, refusal(file)) == (file, some(problem))
-    return
-  }
-
-  expect (file, class_in(file)) == (file, expected)
-}
-
 test "every file of up to five pieces is read or refused as a slow reader says" {
   var files: List<Text> = [""]
   for _ in 0..5 {
-    files = files.flat_map(file => garbles.map(piece => file + piece))
+    files = files.flat_map(file => Piece.all.map(piece => file + piece.text))
     for file in files { expect_same_as_slow(file) }
   }
 }
@@ -136,45 +195,32 @@ test "a longer file is read or refused as a slow reader says" (
 ) {
   var file = ""
   for (pieces, is_quoted, end) in cells {
-    cell = pieces.first_items(3).map(piece => garbles[piece]).join("")
+    cell = pieces.first_items(3).map(piece => piece.text).join("")
     file += if is_quoted { "\"{cell}\"" } else { cell }
-    file += if end is some(at) { line_ends[at] + "Ben," } else { "," }
+    file += if end is some(ending) { "{ending.text}Ben," } else { "," }
     expect_same_as_slow("Ada,{file}")
   }
 }
 
-// These make good rows, each kind of faulty one, and quotes that run over several lines.
-const sample_lines: List<Text> = ["Ada", "Ben,7,77", "", " ", ",7", "Cy,7,7,7", "\"Dee", "7\",7"]
-
-type SampleLine = Int where 0 <= it < sample_lines.size
-type LineEnd = Int where 0 <= it < line_ends.size
-
 test "a file is read or refused in the same way, whichever end each line has" (
-  lines: List<(SampleLine, LineEnd)>,
+  lines: List<(Line, LineEnd)>,
 ) {
   var plain = "", mixed = ""
   for (line, end) in lines {
-    next = sample_lines[line] + line_ends[end]
+    next = "{line.text}{end.text}"
     if mixed.ends_with("\r") and next == "\n" { continue }  // That would be one CR LF.
-    plain += "{sample_lines[line]}\n"
+    plain += "{line.text}\n"
     mixed += next
     expect refusal(mixed) == refusal(plain)
     if refusal(plain) is none { expect read_class(mixed, 2) == read_class(plain, 2) }
   }
 }
 
-const sample_names: List<Text> = ["Ada", "Ng, Zoë", " Sam \"Sums\" Lee"]
-const sample_answers: List<Text> = ["", "7/7=", " 77 / 7 = "]
-
-type SampleName = Int where 0 <= it < sample_names.size
-type SampleAnswer = Int where 0 <= it < sample_answers.size
-
 test "whatever a spreadsheet puts between cells, a class is marked on its own answers or refused" (
-  rows: List<(SampleName, [SampleAnswer; 2])>,
+  rows: List<(SavedName, [SavedAnswer; 2])>,
 ) {
-  class = rows.map(((name, [first, second])) => {
-    [sample_names[name], sample_answers[first], sample_answers[second]]
-  })
+  class: List<[Text; 3]> =
+    rows.map(((name, [first, second])) => [name.text, first.text, second.text])
 
   // With no answer at all, a file's tabs are just white space at the ends of its rows.
   if class.all(([_, first, second]) => first.is_empty() and second.is_empty()) { return }
@@ -184,25 +230,13 @@ test "whatever a spreadsheet puts between cells, a class is marked on its own an
   expect refusal(file) is not none or class_in(file) == expected
 }
 
-fn saved_with(separator: csv.Separator, rows: [[Text; 3]]) -> Text {
-  var writer = csv.Writer.for_programs(separator)
-  for row in rows { writer.write_row(row) }
-  writer.take_text()
-}
-
-// A person who types a file quotes nothing, and may use a quote for anything else.
-const typed_answers: List<Text> = ["", "7/7=", "\"", " \" ", "\"\"", "\"7", "7\""]
-
-type TypedAnswer = Int where 0 <= it < typed_answers.size
-type TypedRow = List<TypedAnswer> where it.size <= 2
-
 test "whatever quotes are typed as answers, each pupil is marked in order or the file is refused" (
   rows: List<(TypedRow, LineEnd)>,
 ) {
   var file = "", names = List<Text>()
   for at, (answers, end) in rows {
     name = "Pupil {at}"
-    file += name + answers.map(answer => ",{typed_answers[answer]}").join("") + line_ends[end]
+    file += name + answers.map(answer => ",{answer.text}").join("") + end.text
     names.push(name)
     if refusal(file) is none { expect read_class(file, 2).map(pupil => pupil.name) == names }
   }
