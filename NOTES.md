@@ -53,8 +53,8 @@
   it would let them set the number. The number "found" counts `--target`.
 
 ### The pages
-- Every page is exactly 210 × 297 mm, or 215.9 × 279.4 mm with `--paper letter`, with nothing printed
-  within 6 mm of an edge. A Letter page is the A4 page at 94%, centered, so it has the same rows.
+- Every page is exactly 210 × 297 mm, or 215.9 × 279.4 mm with `--paper letter`, with nothing
+  printed within 6 mm of an edge. A Letter page is the A4 page at 94%, centered, with the same rows.
 - Rows are numbered straight through. The first page has room for eight of par 10 or less, and a
   later one for eleven.
 - A later page has no keypad picture or rules. It has the name line or the answer key's heading, the
@@ -65,8 +65,8 @@
   they apply. A footer that would reach the margin is set in smaller type.
 
 ### Saving
-- A save removes the later pages of whatever sheet was in the folder before. Only a page's exact name
-  counts, so worksheet-2.svg, key-page-1.svg and key-page-02.svg are left alone.
+- Only a page's exact name counts, so a save leaves worksheet-2.svg, key-page-1.svg and
+  key-page-02.svg alone.
 - If the new pages can't all be written out, all the old ones stay. A save that's cut short can leave
   hidden drafts, such as .key.svg.draft, which the next save removes. Once the pages are written out,
   it can also leave some of them missing.
